@@ -1,0 +1,17 @@
+# Notes
+
+## Open questions about the spec
+
+- **Which nodes are interior?** The spec doesn't say how sources and sinks are known. The caller names them, any number of each, and every other node is interior. They aren't guessed from the edges, since a dead end that lost its parcels would then pass for a sink.
+- **May flow pass through a source or a sink?** Here it may. Paths start at a source for just what it sends beyond what it receives, and end at a sink for just what it keeps. A source that receives more than it sends, or a sink that sends more than it receives, is reported with its gap.
+- **May one node be both?** Here it's refused, since the totals wouldn't say how much ends there and how much only passes through. Give its arrivals and its departures different names.
+
+## What must always hold
+
+1. The paths and loops add up to exactly the total that I gave for each edge.
+2. I never get more paths and loops than I have edges that carry flow.
+3. Every node that doesn't balance is reported with its gap. Nothing is invented to hide it, and totals that balance aren't refused.
+4. Every route could really be traveled. A path leads from a source to a sink, a loop comes back to its start, and each carries something.
+5. Once the loops are out, each path is the widest one that's left.
+6. When I'm told how much must travel a stretch, no explanation sends less along it, and some explanation sends just that much.
+7. The certain stretches are all of those that every explanation contains, each as long as it can be.
