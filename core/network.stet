@@ -1,0 +1,82 @@
+// The caller's edges with their nodes numbered from 0, which is the form that the searches work on.
+
+import ../unravel { Edge, Role }
+
+// An Edge between numbered nodes. It has the same index as the Edge that it stands for.
+pub data Link { from: Size, to: Size, total: Int }
+
+pub data Node { name: Text, role: Role, inflow: i128, outflow: i128 }
+
+pub type Network { pub readonly nodes: List<Node>, pub readonly links: List<Link> }
+  claim every link in @links { link.from < @nodes.size and link.to < @nodes.size }
+
+// Numbers the nodes in the order in which the edges first name them.
+pub fn Network.new(edges: [Edge], sources: [Text], sinks: [Text]) -> Network {
+  claim result.describes(edges, sources, sinks)
+
+  (names, links) = number_nodes(edges)
+  var inflows = List.filled(names.size, i128(0)), outflows = List.filled(names.size, i128(0))
+  for index, link in links {
+    invariant inflows.size == names.size, outflows.size == names.size
+    invariant every node, name in names {
+      inflows[node] == unravel.inflow(edges[..index], name)
+        and outflows[node] == unravel.outflow(edges[..index], name)
+    }
+
+    outflows[link.from] += link.total
+    inflows[link.to] += link.total
+  }
+
+  source_set = Set.of(sources)
+  sink_set = Set.of(sinks)
+  nodes = List.filled_by(names.size, node => {
+    name = names[node]
+    role: Role = if source_set.has(name) {
+      :source
+    } else if sink_set.has(name) {
+      :sink
+    } else {
+      :interior
+    }
+
+    Node { name, role, inflow: inflows[node], outflow: outflows[node] }
+  })
+
+  Network { nodes, links }
+}
+
+fn number_nodes(edges: [Edge]) -> (List<Text>, List<Link>) {
+  claim result.0.all_distinct(name => name) and stand_for(result.1, edges, result.0)
+
+  var numbers = Map<Text, ()>(), links = List<Link>()
+  for index, edge in edges {
+    invariant stand_for(links, edges[..index], numbers.keys())
+
+    from = numbers.position_or_insert(edge.from, ())
+    to = numbers.position_or_insert(edge.to, ())
+    links.push(Link { from, to, total: edge.total })
+  }
+
+  (numbers.keys(), links)
+}
+
+// Whether this is the numbered form of those edges.
+pub spec fn Network.describes(self, edges: [Edge], sources: [Text], sinks: [Text]) -> Bool {
+  @nodes.all_distinct(node => node.name)
+    and stand_for(@links, edges, @nodes.map(node => node.name))
+    and every node in @nodes {
+      node.role == unravel.role_of(node.name, sources, sinks)
+        and node.inflow == unravel.inflow(edges, node.name)
+        and node.outflow == unravel.outflow(edges, node.name)
+    }
+}
+
+pub spec fn stand_for(links: [Link], edges: [Edge], names: [Text]) -> Bool {
+  links.size == edges.size and every index, link in links {
+    link.from < names.size
+      and names[link.from] == edges[index].from
+      and link.to < names.size
+      and names[link.to] == edges[index].to
+      and link.total == edges[index].total
+  }
+}

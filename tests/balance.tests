@@ -1,0 +1,57 @@
+import unravel { Edge, Flow, Imbalance }
+import ./samples { edges_of, flow_of }
+
+test "totals that balance are kept as they were given" {
+  text = each("", "s>t=0", "s>a=5 a>t=2 a>t=3", "a>b=4 b>a=4 a>a=9", "s>a=5 a>s=1 a>t=4")
+  expect flow_of(text).edges == edges_of(text)
+}
+
+fn imbalances(edges: Str) -> List<Imbalance> {
+  _ = flow_of(edges) catch :unbalanced(report) { return report }
+  []
+}
+
+test "every interior node that doesn't balance is reported with its gap" {
+  expect imbalances("s>a=10 a>b=7 b>c=7 c>t=9") == [
+    Imbalance { node: "a", role: :interior, inflow: 10, outflow: 7, gap: 3 },
+    Imbalance { node: "c", role: :interior, inflow: 7, outflow: 9, gap: -2 },
+  ]
+}
+
+test "a dead end isn't taken for a sink" {
+  expect imbalances("s>t=5 s>lost=1")
+    == [Imbalance { node: "lost", role: :interior, inflow: 1, outflow: 0, gap: 1 }]
+}
+
+test "flow can't run from a sink to a source" {
+  expect imbalances("t>s=2") == [
+    Imbalance { node: "t", role: :sink, inflow: 0, outflow: 2, gap: -2 },
+    Imbalance { node: "s", role: :source, inflow: 2, outflow: 0, gap: 2 },
+  ]
+}
+
+test "a gap that doesn't fit in an Int is exact" {
+  most = Int.max_value()
+  expect imbalances("s>a={most} s>a={most} s>a=2").map(each => each.gap) == [i128(1 << 64)]
+}
+
+test "a negative total is refused, even if it balances" {
+  expect flow_of("s>a=1 a>t=2 a>t=-1") fails :negative_total(2)
+}
+
+test "a node can't be both a source and a sink" {
+  expect Flow.new(edges_of("s>t=1"), ["s", "t"], ["t"]) fails :both_source_and_sink("t")
+}
+
+fn message(edges: Str, sinks: [Text]) -> Text {
+  _ = Flow.new(edges_of(edges), ["s"], sinks) catch e { return "{e}" }
+  "accepted"
+}
+
+test "a refusal says what's wrong" {
+  expect message("s>t=-1", ["t"]) == "edge 0 has a negative total"
+  expect message("", ["s"]) == `node "s" is both a source and a sink`
+  expect message("a>s=3", [])
+    == `the totals don't balance: `
+      + `node "a" receives 0 and sends 3, a gap of -3; source "s" receives 3 and sends 0, a gap of 3`
+}
