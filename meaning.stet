@@ -52,3 +52,39 @@ pub spec fn is_full_report(
           or any each in report { each.node == edge.to })
     }
 }
+
+// There's at least one step, each is an edge's index, and each starts where the one before it ends.
+pub spec fn Flow.is_walk(self, steps: [Int]) -> Bool {
+  steps.size > 0
+    and (every step in steps { 0 <= step < @edges.size })
+    and every at in 1..steps.size { @edges[steps[at - 1]].to == @edges[steps[at]].from }
+}
+
+// A walk that never leaves the same node twice.
+pub spec fn Flow.is_simple_walk(self, steps: [Int]) -> Bool {
+  @is_walk(steps) and every at in 0..steps.size {
+    every earlier in 0..at { @edges[steps[earlier]].from != @edges[steps[at]].from }
+  }
+}
+
+pub spec fn Flow.is_path(self, steps: [Int]) -> Bool {
+  @is_simple_walk(steps)
+    and @sources.has(@edges[steps[0]].from)
+    and @sinks.has(@edges[steps[steps.size - 1]].to)
+}
+
+pub spec fn Flow.is_loop(self, steps: [Int]) -> Bool {
+  @is_simple_walk(steps) and @edges[steps[steps.size - 1]].to == @edges[steps[0]].from
+}
+
+// How much the routes send along an edge. No path or loop has an edge twice.
+pub spec fn carried(routes: [Route], edge: Int) -> Int {
+  routes.sum(route => if route.edges.has(edge) { route.weight } else { 0 })
+}
+
+// Each route can be traveled and carries something, and together they make up every edge's total.
+pub spec fn Flow.is_explained_by(self, paths: [Route], loops: [Route]) -> Bool {
+  (every path in paths { path.weight > 0 and @is_path(path.edges) })
+    and (every route in loops { route.weight > 0 and @is_loop(route.edges) })
+    and every index, edge in @edges { carried(paths, index) + carried(loops, index) == edge.total }
+}

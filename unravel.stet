@@ -23,12 +23,18 @@ pub type FlowError =
   | both_source_and_sink(Text)
   | unbalanced(List<Imbalance>)
 
+// A path or a loop, as the indexes of its edges in the order that they're traveled.
+pub data Route { edges: List<Int>, weight: Int }
+
+// Routes that add up to a flow's totals.
+pub data Explanation { paths: List<Route>, loops: List<Route> }
+
 // Edge totals that are known to balance.
 pub type Flow {
   pub readonly edges: List<Edge>,
   pub readonly sources: List<Text>,
   pub readonly sinks: List<Text>,
-  network: Network,
+  internal readonly network: Network,
 }
   claim @network.describes(@edges, @sources, @sinks)
   claim is_flow(@edges, @sources, @sinks)

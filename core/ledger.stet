@@ -1,0 +1,125 @@
+// Keeps the books while a flow is taken apart. The searches only propose routes. The ledger checks
+// each one, decides its weight and subtracts it, so a slip in a search can cause a panic, but never
+// an answer that doesn't add up.
+
+import ../unravel { Explanation, Flow, Route, carried }
+
+pub type Ledger {
+  pub readonly flow: read Flow,
+  // How much of each edge's total no route carries yet.
+  pub readonly left: List<Int>,
+  // How much more is left to leave each node than to enter it. That's positive at a source that has
+  // more to send, and negative at a sink that has more to receive.
+  pub readonly surplus: List<i128>,
+  paths: List<Route>,
+  loops: List<Route>,
+}
+  claim @left.size == @flow.edges.size, @surplus.size == @flow.network.nodes.size
+  claim every path in @paths { path.weight > 0 and @flow.is_path(path.edges) }
+  claim every route in @loops { route.weight > 0 and @flow.is_loop(route.edges) }
+  claim every edge, amount in @left {
+    amount >= 0
+      and amount + carried(@paths, edge) + carried(@loops, edge) == @flow.edges[edge].total
+  }
+
+pub fn Ledger.new(flow: Flow) -> Ledger {
+  claim identical(result.flow, flow)
+
+  Ledger {
+    flow,
+    left: flow.network.links.map(link => link.total),
+    surplus: flow.network.nodes.map(node => node.outflow - node.inflow),
+    paths: [],
+    loops: [],
+  }
+}
+
+// Records a loop, with all the weight that's left for it.
+pub fn Ledger.peel_loop(edit self, take steps: List<Int>) {
+  claim identical(@flow, old @flow)
+
+  if not is_loop(@flow, steps) { panic("the search proposes only loops") }
+  weight = narrowest(@left, steps)
+  if weight == 0 { panic("the search proposes only loops that have flow left") }
+
+  subtract(edit @left, steps, weight)
+  @loops.push(Route { edges: steps, weight })
+}
+
+// Records a path, with all the weight that's left for it. That can be less than its edges allow,
+// where other paths pass through its source or its sink.
+pub fn Ledger.peel_path(edit self, take steps: List<Int>) {
+  claim identical(@flow, old @flow)
+
+  if not is_path(@flow, steps) { panic("the search proposes only paths") }
+  source = @flow.network.links[steps[0]].from
+  sink = @flow.network.links[steps[steps.size - 1]].to
+  width = min(i128(narrowest(@left, steps)), min(@surplus[source], -@surplus[sink]))
+  if width <= 0 { panic("the search proposes only paths that have flow left") }
+
+  weight = Int(width)
+  subtract(edit @left, steps, weight)
+  @surplus[source] -= weight
+  @surplus[sink] += weight
+  @paths.push(Route { edges: steps, weight })
+}
+
+pub fn Ledger.finish(take self) -> Explanation {
+  claim (old @flow).is_explained_by(result.paths, result.loops)
+
+  if @left.any(amount => amount > 0) { panic("totals that balance are used up by loops and paths") }
+  Explanation { paths: @paths, loops: @loops }
+}
+
+fn narrowest(left: [Int], steps: [Int]) -> Int {
+  claim (every step in steps { result <= left[step] })
+    and any step in steps { result == left[step] }
+
+  steps.map(step => left[step]).min() else panic("a route has an edge")
+}
+
+fn subtract(edit left: List<Int>, steps: [Int], weight: Int) {
+  proved require steps.all_distinct(step => step)
+  claim left.size == old left.size
+  claim every edge, amount in left {
+    amount == (old left)[edge] - if steps.has(edge) { weight } else { 0 }
+  }
+
+  for at, step in steps {
+    invariant left.size == old left.size
+    invariant every edge, amount in left {
+      amount == (old left)[edge] - if steps[..at].has(edge) { weight } else { 0 }
+    }
+
+    left[step] -= weight
+  }
+}
+
+fn is_path(flow: Flow, steps: [Int]) -> Bool {
+  claim if result { flow.is_path(steps) }
+
+  nodes = flow.network.nodes
+  links = flow.network.links
+  is_simple_walk(flow, steps)
+    and nodes[links[steps[0]].from].role is :source
+    and nodes[links[steps[steps.size - 1]].to].role is :sink
+}
+
+fn is_loop(flow: Flow, steps: [Int]) -> Bool {
+  claim if result { flow.is_loop(steps) }
+
+  links = flow.network.links
+  is_simple_walk(flow, steps) and links[steps[steps.size - 1]].to == links[steps[0]].from
+}
+
+fn is_simple_walk(flow: Flow, steps: [Int]) -> Bool {
+  claim if result { flow.is_simple_walk(steps) }
+
+  links = flow.network.links
+  if steps.is_empty() or steps.any(step => not 0 <= step < links.size) { return false }
+  for at in 1..steps.size {
+    if links[steps[at - 1]].to != links[steps[at]].from { return false }
+  }
+
+  Set.of(steps.map(step => links[step].from)).size == steps.size
+}
