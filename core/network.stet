@@ -7,7 +7,12 @@ pub data Link { from: Size, to: Size, total: Int }
 
 pub data Node { name: Text, role: Role, inflow: i128, outflow: i128 }
 
-pub type Network { pub readonly nodes: List<Node>, pub readonly links: List<Link> }
+pub type Network {
+  pub readonly nodes: List<Node>,
+  pub readonly links: List<Link>,
+  // The edges that leave each node, in the order that they were given.
+  pub readonly exits: List<List<Int>>,
+}
   claim every link in @links { link.from < @nodes.size and link.to < @nodes.size }
 
 // Numbers the nodes in the order in which the edges first name them.
@@ -42,7 +47,13 @@ pub fn Network.new(edges: [Edge], sources: [Text], sinks: [Text]) -> Network {
     Node { name, role, inflow: inflows[node], outflow: outflows[node] }
   })
 
-  Network { nodes, links }
+  Network { nodes, links, exits: exits_by_node(links, names.size) }
+}
+
+fn exits_by_node(links: [Link], node_count: Size) -> List<List<Int>> {
+  var exits = List.filled(node_count, List<Int>())
+  for edge, link in links { exits[link.from].push(edge) }
+  exits
 }
 
 fn number_nodes(edges: [Edge]) -> (List<Text>, List<Link>) {
