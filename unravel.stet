@@ -5,7 +5,10 @@ pub module
 
 part meaning
 
+import ./core/ledger { Ledger }
+import ./core/loops { LoopSearch }
 import ./core/network { Network, Node }
+import ./core/widest { WidestSearch }
 
 // How much went directly from one node to another. Everything else refers to an edge by its index
 // in the list that the Flow was made from, so two edges may join the same nodes.
@@ -64,6 +67,32 @@ pub fn Flow.new(edges: [Edge], sources: [Text], sinks: [Text]) -> Flow fails Flo
   if not imbalances.is_empty() { fail :unbalanced(imbalances) }
 
   Flow { edges, sources, sinks, network: numbered }
+}
+
+// Takes out loops until there are none, and then the widest path that's left until nothing is. So
+// the paths come widest first. This is one explanation of what may be many, and there may be a
+// shorter one.
+pub fn Flow.explain(self) -> Explanation {
+  claim @is_explained_by(result.paths, result.loops)
+
+  var books = Ledger.new(self), loop_search = LoopSearch.new(@network)
+  while loop_search.next(books.left) is some(steps) { books.peel_loop(steps) }
+
+  var path_search = WidestSearch.new(books)
+  while path_search.next(books) is some(steps) { books.peel_path(steps) }
+
+  books.finish()
+}
+
+// The names of the nodes that a route passes, in order. A loop ends with the name that it began
+// with.
+pub fn Flow.nodes_along(self, steps: [Int]) -> List<Text> {
+  require steps.all(step => 0 <= step < @edges.size)
+
+  first = steps.first() else return []
+  var nodes: List<Text> = [@edges[first].from]
+  for step in steps { nodes.push(@edges[step].to) }
+  nodes
 }
 
 fn is_balanced(node: Node) -> Bool {
