@@ -1,4 +1,5 @@
 import unravel { Edge, Flow, Imbalance }
+import ./model
 import ./samples { edges_of, flow_of }
 
 test "totals that balance are kept as they were given" {
@@ -54,4 +55,23 @@ test "a refusal says what's wrong" {
   expect message("a>s=3", [])
     == `the totals don't balance: `
       + `node "a" receives 0 and sends 3, a gap of -3; source "s" receives 3 and sends 0, a gap of 3`
+}
+
+type Place = s | t | a | b
+
+test "any totals are either explained or reported" (given: List<(Place, Place, u8)>) {
+  edges = given.map(((from, to, total)) => Edge { from: from.name, to: to.name, total: total % 3 })
+  var gaps = Map<Text, i128>()
+  for place in Place.all {
+    gap = -model.surplus(edges, place.name)
+    if (gap > 0 and place != :t) or (gap < 0 and place != :s) { gaps[place.name] = gap }
+  }
+
+  flow = Flow.new(edges, ["s"], ["t"]) catch :unbalanced(report) {
+    expect report.size == gaps.size and Map.of(report, each => (each.node, each.gap)) == gaps
+    return
+  }
+
+  expect gaps.is_empty()
+  expect flow.explain().paths.sum(path => path.weight) == model.surplus(edges, "s")
 }

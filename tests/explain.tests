@@ -1,5 +1,7 @@
-import unravel { Flow, Route }
-import ./samples { edges_of, flow_of }
+import random
+import unravel { Edge, Explanation, Flow, Route }
+import ./model
+import ./samples { Shape, edges_of, flow_of, random_flow }
 
 // Writes the paths and then the loops, as in "sat=5 aba=2".
 fn routes_of(flow: Flow) -> Text {
@@ -43,4 +45,48 @@ test "a node may pass more than fits in an Int" {
   most = Int.max_value()
   expect explained("s>a={most} s>a={most} a>t={most} a>t={most - 1} a>t=1")
     == "sat={most} sat={most - 1} sat=1"
+}
+
+// The nodes that a route passes, having checked that its edges join.
+fn nodes_of(edges: [Edge], route: Route) -> List<Text> {
+  var nodes: List<Text> = [edges[route.edges[0]].from]
+  for step in route.edges {
+    expect nodes.last() == edges[step].from
+    nodes.push(edges[step].to)
+  }
+
+  nodes
+}
+
+test "a few real routes add up to the totals, and each path is the widest left" (seed: u64) {
+  var rng = random.new(seed)
+  flow = random_flow(edit rng, Shape {
+    nodes: 2 + rng.below(6),
+    paths: rng.below(8),
+    loops: rng.below(4),
+    max_weight: [1, 4, 1000][rng.below(3)],
+  })
+
+  Explanation { paths, loops } = flow.explain()
+  expect paths.size + loops.size <= flow.edges.count(edge => edge.total > 0)
+
+  var left = copy flow.edges
+  for route in loops {
+    nodes = nodes_of(left, route)
+    expect route.weight > 0 and nodes.last() == nodes[0] and Set.of(nodes).size == nodes.size - 1
+    left = model.without(left, route)
+  }
+
+  expect model.walks(left).all(walk => model.start_of(left, walk) != model.end_of(left, walk))
+
+  for path in paths {
+    nodes = nodes_of(left, path)
+    expect flow.nodes_along(path.edges) == nodes and Set.of(nodes).size == nodes.size
+    expect flow.sources.has(nodes[0]) and flow.sinks.has(nodes[nodes.size - 1])
+    expect path.weight > 0
+      and model.walks(left).map(walk => model.width(left, walk)).max() == path.weight
+    left = model.without(left, path)
+  }
+
+  expect left.all(edge => edge.total == 0)
 }

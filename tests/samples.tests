@@ -1,5 +1,6 @@
 // Ways to make edges and flows for the other tests.
 
+import random
 import unravel { Edge, Flow }
 
 // Reads edges that are written as in "s>a=5 a>t=5".
@@ -13,3 +14,49 @@ pub fn edges_of(text: Str) -> List<Edge> {
 
 // A flow from "s" to "t".
 pub fn flow_of(text: Str) -> Flow { Flow.new(edges_of(text), ["s"], ["t"]) }
+
+pub data Shape { nodes: Int, paths: Int, loops: Int, max_weight: Int }
+
+// Adds up random routes, so the totals balance. Paths only go up in their nodes' numbers, so
+// there's no loop unless the shape asks for one. Some edges are parallel, and some carry nothing.
+pub fn random_flow(edit rng: random.Rng, shape: Shape) -> Flow {
+  last = shape.nodes - 1
+  var sources: List<Int> = [0], sinks: List<Int> = [last]
+  for node in 1..last {
+    if rng.chance(0.15) { sources.push(node) } else if rng.chance(0.15) { sinks.push(node) }
+  }
+
+  var edges = List<Edge>()
+  for _ in 0..shape.paths {
+    source = sources[rng.below(sources.size)]
+    ahead = sinks.filter(sink => sink > source)
+    sink = ahead[rng.below(ahead.size)]
+    var nodes: List<Int> = [source]
+    for node in source + 1..=sink {
+      if node == sink or rng.chance(0.65) { nodes.push(node) }
+    }
+
+    travel(edit edges, edit rng, nodes, 1 + rng.below(shape.max_weight))
+  }
+
+  for _ in 0..shape.loops {
+    nodes = List.filled_by(1 + rng.below(4), _ => rng.below(shape.nodes))
+    travel(edit edges, edit rng, nodes + [nodes[0]], 1 + rng.below(shape.max_weight))
+  }
+
+  travel(edit edges, edit rng, [rng.below(shape.nodes), rng.below(shape.nodes)], 0)
+  rng.shuffle(edit edges)
+  Flow.new(edges, sources.map(node => "{node}"), sinks.map(node => "{node}"))
+}
+
+fn travel(edit edges: List<Edge>, edit rng: random.Rng, nodes: [Int], weight: Int) {
+  for at in 1..nodes.size {
+    (from, to) = ("{nodes[at - 1]}", "{nodes[at]}")
+    if edges.find_where(edge => edge.from == from and edge.to == to) is some(index)
+        and rng.chance(0.9) {
+      edges[index].total += weight
+    } else {
+      edges.push(Edge { from, to, total: weight })
+    }
+  }
+}
