@@ -88,3 +88,13 @@ pub spec fn Flow.is_explained_by(self, paths: [Route], loops: [Route]) -> Bool {
     and (every route in loops { route.weight > 0 and @is_loop(route.edges) })
     and every index, edge in @edges { carried(paths, index) + carried(loops, index) == edge.total }
 }
+
+// What enters a walk by its first edge, less all that could leave it on the way.
+pub spec fn Flow.excess(self, steps: [Int]) -> Int {
+  last = steps.last() else return 0
+  edge = @edges.get(last) else return 0
+  if steps.size == 1 { return edge.total }
+
+  traffic = max(inflow(@edges, edge.from), outflow(@edges, edge.from))
+  @excess(steps[..steps.size - 1]) - (traffic - edge.total)
+}

@@ -3,7 +3,7 @@
 
 pub module
 
-part meaning
+part meaning, stretches
 
 import ./core/ledger { Ledger }
 import ./core/loops { LoopSearch }
@@ -38,6 +38,8 @@ pub type Flow {
   pub readonly sources: List<Text>,
   pub readonly sinks: List<Text>,
   internal readonly network: Network,
+  // The edges of one of the flow's loops, if it has any.
+  first_loop: List<Int>?,
 }
   claim @network.describes(@edges, @sources, @sinks)
   claim is_flow(@edges, @sources, @sinks)
@@ -66,7 +68,9 @@ pub fn Flow.new(edges: [Edge], sources: [Text], sinks: [Text]) -> Flow fails Flo
   imbalances = numbered.nodes.filter(node => not is_balanced(node)).map(imbalance_at)
   if not imbalances.is_empty() { fail :unbalanced(imbalances) }
 
-  Flow { edges, sources, sinks, network: numbered }
+  var search = LoopSearch.new(numbered)
+  first_loop = search.next(edges.map(edge => edge.total))
+  Flow { edges, sources, sinks, network: numbered, first_loop }
 }
 
 // Takes out loops until there are none, and then the widest path that's left until nothing is. So

@@ -12,6 +12,8 @@ pub type Network {
   pub readonly links: List<Link>,
   // The edges that leave each node, in the order that they were given.
   pub readonly exits: List<List<Int>>,
+  // A node's number is the position of its name.
+  numbers: Map<Text, ()>,
 }
   claim every link in @links { link.from < @nodes.size and link.to < @nodes.size }
 
@@ -19,7 +21,8 @@ pub type Network {
 pub fn Network.new(edges: [Edge], sources: [Text], sinks: [Text]) -> Network {
   claim result.describes(edges, sources, sinks)
 
-  (names, links) = number_nodes(edges)
+  (numbers, links) = number_nodes(edges)
+  names = numbers.keys()
   var inflows = List.filled(names.size, i128(0)), outflows = List.filled(names.size, i128(0))
   for index, link in links {
     invariant inflows.size == names.size, outflows.size == names.size
@@ -47,7 +50,22 @@ pub fn Network.new(edges: [Edge], sources: [Text], sinks: [Text]) -> Network {
     Node { name, role, inflow: inflows[node], outflow: outflows[node] }
   })
 
-  Network { nodes, links, exits: exits_by_node(links, names.size) }
+  Network { nodes, links, exits: exits_by_node(links, names.size), numbers }
+}
+
+// The edges that lead directly from one named node to another.
+pub fn Network.edges_between(self, from: Str, to: Str) -> List<Int> {
+  start = @numbers.position(from) else return []
+  end = @numbers.position(to) else return []
+  @exits[start].filter(edge => @links[edge].to == end)
+}
+
+// How much visits a node, counting what starts or ends there.
+pub fn Network.traffic(self, node: Size) -> i128 { max(@nodes[node].inflow, @nodes[node].outflow) }
+
+// How much visits the node where an edge starts, and doesn't go on along that edge.
+pub fn Network.bypassing(self, edge: Int) -> i128 {
+  @traffic(@links[edge].from) - @links[edge].total
 }
 
 fn exits_by_node(links: [Link], node_count: Size) -> List<List<Int>> {
@@ -56,8 +74,8 @@ fn exits_by_node(links: [Link], node_count: Size) -> List<List<Int>> {
   exits
 }
 
-fn number_nodes(edges: [Edge]) -> (List<Text>, List<Link>) {
-  claim result.0.all_distinct(name => name) and stand_for(result.1, edges, result.0)
+fn number_nodes(edges: [Edge]) -> (Map<Text, ()>, List<Link>) {
+  claim stand_for(result.1, edges, result.0.keys())
 
   var numbers = Map<Text, ()>(), links = List<Link>()
   for index, edge in edges {
@@ -68,7 +86,7 @@ fn number_nodes(edges: [Edge]) -> (List<Text>, List<Link>) {
     links.push(Link { from, to, total: edge.total })
   }
 
-  (numbers.keys(), links)
+  (numbers, links)
 }
 
 // Whether this is the numbered form of those edges.

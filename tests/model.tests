@@ -44,3 +44,43 @@ pub fn width(edges: [Edge], walk: [Int]) -> Int {
   for step in walk { most = min(most, edges[step].total) }
   most
 }
+
+pub fn contains(walk: [Int], stretch: [Int]) -> Bool {
+  for at in 0..=walk.size - stretch.size {
+    if walk[at..at + stretch.size] == stretch { return true }
+  }
+
+  false
+}
+
+// For each walk of a flow with no loops, the least that any explanation sends along it. This tries
+// every way to split the totals into paths of weight 1.
+pub fn least_sent(edges: [Edge]) -> Map<List<Int>, Int> {
+  all = walks(edges)
+  var known = Map<List<Int>, List<Int>>()
+  least = least_sent_along(edges, all, edit known)
+  Map.of_pairs(List.filled_by(all.size, at => (copy all[at], least[at])))
+}
+
+fn least_sent_along(
+  left: [Edge],
+  all: [List<Int>],
+  edit known: Map<List<Int>, List<Int>>,
+) -> List<Int> {
+  totals = left.map(edge => edge.total)
+  if known.get(totals) is some(answer) { return answer }
+
+  // Some path of any explanation travels this edge, so it's enough to try those that do.
+  needed = totals.find_where(total => total > 0) else return List.filled(all.size, 0)
+  var least = List.filled(all.size, Int.max_value())
+  for path in all {
+    if not path.has(needed) or width(left, path) <= 0 { continue }
+    rest = least_sent_along(without(left, Route { edges: path, weight: 1 }), all, edit known)
+    for at, stretch in all {
+      least[at] = min(least[at], rest[at] + Int(contains(path, stretch)))
+    }
+  }
+
+  known[totals] = least
+  least
+}

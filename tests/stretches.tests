@@ -1,0 +1,84 @@
+import random
+import unravel { Flow, HasLoop }
+import ./model
+import ./samples { Shape, edges_of, flow_of, random_flow }
+
+// Two streams meet at m, and part again.
+const crossing = "s>a=7 s>b=3 a>m=7 b>m=3 m>c=4 m>d=6 c>t=4 d>t=6 b>c=0"
+
+// Each letter is a node.
+fn named(nodes: Str) -> List<Text> { nodes.char_list().map(letter => "{letter}") }
+
+fn through_crossing(nodes: Str) -> Int {
+  flow = flow_of(crossing)
+  flow.must_travel(flow.edges_along(named(nodes)))
+}
+
+test through_crossing {
+  "sa"    => 7
+  "sam"   => 7
+  "amd"   => 3
+  "samdt" => 3
+  "amc"   => 1
+  "bmd"   => 0
+  "bmc"   => 0
+  "sbct"  => 0
+}
+
+test "what starts or ends in the middle of a stretch needn't travel it" {
+  flow = Flow.new(edges_of("s>r=8 r>t=10 t>u=4"), ["s", "r"], ["t", "u"])
+  expect flow.must_travel([0, 1]) == 8 and flow.must_travel([1, 2]) == 4
+  expect flow.must_travel([0, 1, 2]) == 2
+}
+
+test "an amount is exact where a node passes more than fits in an Int" {
+  most = Int.max_value()
+  flow = flow_of("s>a={most} s>a=5 a>t={most} a>t=5")
+  expect flow.must_travel([0, 2]) == most - 5 and flow.must_travel([1, 3]) == 0
+}
+
+test "a loop anywhere in the flow is refused, unless it carries nothing" {
+  expect flow_of("s>t=5 a>b=1 b>a=1").must_travel([0]) fails HasLoop { nodes: ["a", "b", "a"] }
+  expect flow_of("s>t=5 t>s=0").must_travel([0]) == 5
+  expect flow_of("s>t=5 t>s=0").must_travel([0, 1, 0]) == 0
+}
+
+fn refusal(edges: Str, steps: [Int]) -> Text {
+  "{flow_of(edges).must_travel(steps)}" catch e { "{e}" }
+}
+
+test refusal {
+  "s>t=1", []           => "a stretch needs at least one edge"
+  "s>t=1", [1]          => "there's no edge 1"
+  "s>t=1", [0, -1]      => "there's no edge -1"
+  "s>a=1 a>t=1", [1, 0] => "edge 0 doesn't start where edge 1 ends"
+  "a>b=1 b>a=1", [0]    => "stretches need a flow with no loops, and this one has a > b > a"
+}
+
+fn looked_up(nodes: Str) -> Text {
+  "{flow_of("s>a=2 a>b=2 b>t=1 b>t=1").edges_along(named(nodes))}" catch e { "{e}" }
+}
+
+test looked_up {
+  "sab" => "[0, 1]"
+  "s"   => "a stretch needs at least one edge"
+  "as"  => `no edge leads from "a" to "s"`
+  "sax" => `no edge leads from "a" to "x"`
+  "xa"  => `no edge leads from "x" to "a"`
+  "abt" => `more than one edge leads from "b" to "t"`
+}
+
+fn small_flow(seed: u64) -> Flow {
+  var rng = random.new(seed)
+  random_flow(edit rng, Shape {
+    nodes: 2 + rng.below(6),
+    paths: rng.below(5),
+    loops: 0,
+    max_weight: 3,
+  })
+}
+
+test "what must travel a stretch is the least that any explanation sends along it" (seed: u64) {
+  flow = small_flow(seed)
+  for steps, least in model.least_sent(flow.edges) { expect flow.must_travel(steps) == least }
+}
