@@ -98,3 +98,7 @@ pub spec fn Flow.excess(self, steps: [Int]) -> Int {
   traffic = max(inflow(@edges, edge.from), outflow(@edges, edge.from))
   @excess(steps[..steps.size - 1]) - (traffic - edge.total)
 }
+
+pub spec fn Flow.is_certain(self, steps: [Int], amount: Int) -> Bool {
+  @is_walk(steps) and amount > 0 and amount == @excess(steps)
+}

@@ -9,6 +9,9 @@
 
 part of unravel
 
+// Some edges in a row, and how much must travel all of them.
+pub data Stretch { edges: List<Int>, amount: Int }
+
 // Stretches are only worked out for a flow that has no loops. These are the nodes of one that it
 // has.
 pub data HasLoop { nodes: List<Text> }
@@ -63,6 +66,81 @@ pub fn Flow.must_travel(self, steps: [Int]) -> Int fails HasLoop | StretchError 
   }
 
   Int(max(staying, 0))
+}
+
+// The stretches that every explanation contains, and that can't be made longer at either end. Those
+// with the largest amounts come first, and ties are in the order of their edges' indexes.
+pub fn Flow.certain_stretches(self) -> List<Stretch> fails HasLoop {
+  claim succeeds == (@first_loop is none)
+  claim if succeeds {
+    every stretch in result { @is_certain(stretch.edges, stretch.amount) }
+  }
+
+  @refuse_loops()
+
+  // A stretch that's in every explanation is in this one, so there's no need to look elsewhere.
+  losses = least_losses(@network)
+  var amounts = Map<List<Int>, Int>()
+  for path in @explain().paths {
+    invariant every steps, amount in amounts { @is_certain(steps, amount) }
+
+    @add_longest_within(path.edges, losses, edit amounts)
+  }
+
+  var stretches = amounts.map((edges, amount) => Stretch { edges, amount })
+  stretches.sort_by(stretch => (-stretch.amount, stretch.edges[..]))
+  stretches
+}
+
+// The least that a stretch's amount falls by if it's made one edge longer at a node, whether it
+// starts there or ends there. With no edge to add, that's all of the node's traffic.
+data LeastLoss { backward: i128, forward: i128 }
+
+fn least_losses(numbered: Network) -> List<LeastLoss> {
+  var losses = List.filled_by(numbered.nodes.size, node => {
+    LeastLoss { backward: numbered.traffic(node), forward: numbered.traffic(node) }
+  })
+
+  for link in numbered.links {
+    losses[link.to].backward = min(losses[link.to].backward, numbered.traffic(link.to) - link.total)
+    losses[link.from].forward =
+      min(losses[link.from].forward, numbered.traffic(link.from) - link.total)
+  }
+
+  losses
+}
+
+// Slides a window along the path. For each last edge, it reaches as far back as is still certain.
+fn Flow.add_longest_within(
+  self,
+  path: [Int],
+  losses: [LeastLoss],
+  edit amounts: Map<List<Int>, Int>,
+) {
+  proved require @is_walk(path), every step in path { @edges[step].total > 0 }
+  proved require every steps, amount in amounts { @is_certain(steps, amount) }
+  claim every steps, amount in amounts { @is_certain(steps, amount) }
+
+  links = @network.links
+  var first = 0, staying = i128(links[path[0]].total)
+  for last, edge in path {
+    invariant 0 <= first < max(last, 1), staying == @excess(path[first..max(last, 1)])
+    invariant every steps, amount in amounts { @is_certain(steps, amount) }
+
+    if last > 0 { staying -= @network.bypassing(edge) }
+    while staying <= 0 {
+      invariant 0 <= first <= last, staying == @excess(path[first..=last])
+
+      proof excess_without_first(self, path[first..=last])
+      dropped = links[path[first]]
+      staying += @network.traffic(dropped.to) - dropped.total
+      first += 1
+    }
+
+    can_grow =
+      staying > losses[links[path[first]].from].backward or staying > losses[links[edge].to].forward
+    if not can_grow { amounts[path[first..=last]] = Int(staying) }
+  }
 }
 
 fn Flow.refuse_loops(self) fails HasLoop {

@@ -3,7 +3,7 @@
 
 pub module
 
-part meaning, stretches
+part meaning, stretches, proofs/stretches
 
 import ./core/ledger { Ledger }
 import ./core/loops { LoopSearch }

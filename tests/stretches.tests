@@ -82,3 +82,35 @@ test "what must travel a stretch is the least that any explanation sends along i
   flow = small_flow(seed)
   for steps, least in model.least_sent(flow.edges) { expect flow.must_travel(steps) == least }
 }
+
+fn certain(edges: Str) -> Text {
+  flow = flow_of(edges)
+  flow.certain_stretches()
+    .map(each => "{flow.nodes_along(each.edges).join("")}={each.amount}")
+    .join(" ")
+}
+
+test certain {
+  ""                        => ""
+  "s>t=0"                   => ""
+  "s>a=4 a>b=4 b>t=4"       => "sabt=4"
+  crossing                  => "samdt=3 sbm=3 samct=1"
+  "s>m=1 s>m=1 m>t=1 m>t=1" => "sm=1 sm=1 mt=1 mt=1"
+}
+
+test "certain stretches aren't listed for a flow with a loop" {
+  expect flow_of("s>t=5 t>t=1").certain_stretches() fails HasLoop { nodes: ["t", "t"] }
+}
+
+test "the certain stretches are just the longest that every explanation contains" (seed: u64) {
+  flow = small_flow(seed)
+  always = model.least_sent(flow.edges).filter((_, least) => least > 0)
+  longest = always.filter((steps, _) => {
+    not always.any((other, _) => other != steps and model.contains(other, steps))
+  })
+
+  stretches = flow.certain_stretches()
+  expect stretches.size == longest.size
+  expect Map.of(stretches, each => (copy each.edges, each.amount)) == longest
+  expect stretches.map(each => -each.amount).is_sorted()
+}
