@@ -71,6 +71,7 @@ pub spec fn Flow.is_path(self, steps: [Int]) -> Bool {
   @is_simple_walk(steps)
     and @sources.has(@edges[steps[0]].from)
     and @sinks.has(@edges[steps[steps.size - 1]].to)
+    and every step in steps { @edges[step].from != @edges[steps[steps.size - 1]].to }
 }
 
 pub spec fn Flow.is_loop(self, steps: [Int]) -> Bool {
@@ -101,4 +102,18 @@ pub spec fn Flow.excess(self, steps: [Int]) -> Int {
 
 pub spec fn Flow.is_certain(self, steps: [Int], amount: Int) -> Bool {
   @is_walk(steps) and amount > 0 and amount == @excess(steps)
+}
+
+// Whether the route has those steps, one right after another.
+pub spec fn travels(route: [Int], steps: [Int]) -> Bool {
+  any at in 0..route.size { has_at(route, steps, at) }
+}
+
+pub spec fn has_at(route: [Int], steps: [Int], at: Int) -> Bool {
+  0 <= at <= route.size - steps.size and every k in 0..steps.size { route[at + k] == steps[k] }
+}
+
+// How much the paths send along the whole of a stretch.
+pub spec fn sent_along(paths: [Route], steps: [Int]) -> Int {
+  paths.sum(path => if travels(path.edges, steps) { path.weight } else { 0 })
 }

@@ -100,9 +100,12 @@ fn is_path(flow: Flow, steps: [Int]) -> Bool {
 
   nodes = flow.network.nodes
   links = flow.network.links
-  is_simple_walk(flow, steps)
-    and nodes[links[steps[0]].from].role is :source
-    and nodes[links[steps[steps.size - 1]].to].role is :sink
+  if not is_simple_walk(flow, steps) { return false }
+
+  end = links[steps[steps.size - 1]].to
+  nodes[links[steps[0]].from].role is :source
+    and nodes[end].role is :sink
+    and steps.all(step => links[step].from != end)
 }
 
 fn is_loop(flow: Flow, steps: [Int]) -> Bool {

@@ -30,3 +30,5 @@ test "the checks turn down what isn't a route" {
   wrong: List<List<Int>> = [[], [0], [1], [0, 4], [-1], [0, 2, 1], [0, 2, 3, 1], [2, 3, 2, 3]]
   for steps in wrong { expect not is_path(flow, steps) and not is_loop(flow, steps) }
 }
+
+test "a path can't come back to its sink" { expect not is_path(flow_of("s>t=1 t>t=1"), [0, 1]) }

@@ -17,3 +17,103 @@ proof fn excess_without_first(flow: Flow, steps: [Int]) {
     prove steps[..steps.size - 1][1..] == steps[1..][..steps.size - 2]
   }
 }
+
+// Whatever paths explain the flow, they send at least a walk's excess along it.
+internal proof fn excess_is_sent(flow: Flow, paths: [Route], steps: [Int]) {
+  require flow.is_explained_by(paths, []), flow.is_walk(steps)
+  claim sent_along(paths, steps) >= max(flow.excess(steps), 0)
+
+  spec last = steps[steps.size - 1]
+  prove carried(paths, last) == flow.edges[last].total
+  if steps.size == 1 {
+    prove every path in paths { travels(path.edges, steps) == path.edges.has(last) } by {
+      travels_one_edge(path.edges, steps)
+    }
+  } else {
+    spec before = steps[..steps.size - 1]
+    spec node = flow.edges[last].from
+    excess_is_sent(flow, paths, before)
+    visiting_is_limited(flow, paths, node, flow.edges.size)
+    prove every path in paths {
+      Int(travels(path.edges, before)) + Int(path.edges.has(last))
+        <= Int(travels(path.edges, steps)) + Int(visits(flow, path.edges, node, flow.edges.size))
+    } by {
+      goes_on_or_bypasses(flow, path.edges, steps)
+    }
+
+    prove sent_along(paths, before) + carried(paths, last)
+      <= sent_along(paths, steps) + visiting(flow, paths, node, flow.edges.size)
+  }
+}
+
+proof fn travels_one_edge(route: [Int], steps: [Int]) {
+  require steps.size == 1
+  claim travels(route, steps) == route.has(steps[0])
+
+  prove every at in 0..route.size { has_at(route, steps, at) == (route[at] == steps[0]) }
+}
+
+// A path that travels all but a walk's last edge, or travels that edge, visits the node between
+// them. It only does so once, so if it travels both, it travels the whole walk.
+proof fn goes_on_or_bypasses(flow: Flow, path: [Int], steps: [Int]) {
+  require flow.is_path(path), flow.is_walk(steps), steps.size > 1
+
+  spec before = steps[..steps.size - 1]
+  spec last = steps[steps.size - 1]
+  claim if travels(path, before) or path.has(last) {
+    visits(flow, path, flow.edges[last].from, flow.edges.size)
+  }
+
+  claim if travels(path, before) and path.has(last) { travels(path, steps) }
+
+  prove every at in 0..path.size {
+    if has_at(path, before, at) {
+      visits(flow, path, flow.edges[last].from, flow.edges.size)
+        and (not path.has(last) or has_at(path, steps, at))
+    }
+  } by {
+    spec end = at + before.size - 1
+    prove path[end] == before[before.size - 1]
+    prove flow.edges[path[end]].to == flow.edges[last].from
+    prove end + 1 == path.size or flow.edges[path[end + 1]].from == flow.edges[last].from
+  }
+
+  prove every at in 1..path.size {
+    if path[at] == last { flow.edges[path[at - 1]].to == flow.edges[last].from }
+  }
+}
+
+// Every path that visits a sink enters it, and every path that visits any other node leaves it.
+spec fn counts_visit(flow: Flow, edge: Edge, node: Text) -> Bool {
+  if flow.sinks.has(node) { edge.to == node } else { edge.from == node }
+}
+
+// Whether one of the flow's first `count` edges shows that the path visits the node.
+spec fn visits(flow: Flow, path: [Int], node: Text, count: Int) -> Bool {
+  any step in path {
+    0 <= step < min(count, flow.edges.size) and counts_visit(flow, flow.edges[step], node)
+  }
+}
+
+spec fn visiting(flow: Flow, paths: [Route], node: Text, count: Int) -> Int {
+  paths.sum(path => if visits(flow, path.edges, node, count) { path.weight } else { 0 })
+}
+
+proof fn visiting_is_limited(flow: Flow, paths: [Route], node: Text, count: Int) {
+  require flow.is_explained_by(paths, []), 0 <= count <= flow.edges.size
+  claim visiting(flow, paths, node, count)
+    <= if flow.sinks.has(node) {
+      inflow(flow.edges[..count], node)
+    } else {
+      outflow(flow.edges[..count], node)
+    }
+
+  if count > 0 {
+    visiting_is_limited(flow, paths, node, count - 1)
+    spec edge = flow.edges[count - 1]
+    prove carried(paths, count - 1) == edge.total
+    prove visiting(flow, paths, node, count)
+      <= visiting(flow, paths, node, count - 1)
+        + if counts_visit(flow, edge, node) { carried(paths, count - 1) } else { 0 }
+  }
+}
