@@ -78,6 +78,7 @@ pub fn Flow.new(edges: [Edge], sources: [Text], sinks: [Text]) -> Flow fails Flo
 // shorter one.
 pub fn Flow.explain(self) -> Explanation {
   claim @is_explained_by(result.paths, result.loops)
+  claim result.paths.size + result.loops.size <= @edges.count(edge => edge.total > 0)
 
   var books = Ledger.new(self), loop_search = LoopSearch.new(@network)
   while loop_search.next(books.left) is some(steps) { books.peel_loop(steps) }

@@ -2,7 +2,10 @@
 // each one, decides its weight and subtracts it, so a slip in a search can cause a panic, but never
 // an answer that doesn't add up.
 
+part route_count
+
 import ../unravel { Explanation, Flow, Route, carried }
+import ./network { Link }
 
 pub type Ledger {
   pub readonly flow: read Flow,
@@ -11,7 +14,7 @@ pub type Ledger {
   // How much more is left to leave each node than to enter it. That's positive at a source that has
   // more to send, and negative at a sink that has more to receive.
   pub readonly surplus: List<i128>,
-  paths: List<Route>,
+  pub readonly paths: List<Route>,
   loops: List<Route>,
 }
   claim @left.size == @flow.edges.size, @surplus.size == @flow.network.nodes.size
@@ -21,9 +24,22 @@ pub type Ledger {
     amount >= 0
       and amount + carried(@paths, edge) + carried(@loops, edge) == @flow.edges[edge].total
   }
+  claim is_surplus_of(@surplus, @flow.network.links, @left)
+
+  // Each route uses up one of a budget that starts as the number of edges that carry flow.
+  claim @paths.size
+      + @loops.size
+      + (if @paths.is_empty() {
+        @left.count(amount => amount > 0)
+      } else {
+        paths_to_go(@flow.network.links, @left, @surplus)
+      })
+    <= @flow.edges.count(edge => edge.total > 0)
 
 pub fn Ledger.new(flow: Flow) -> Ledger {
-  claim identical(result.flow, flow)
+  claim identical(result.flow, flow) and result.paths.is_empty()
+
+  proof starts_with_its_surplus(flow)
 
   Ledger {
     flow,
@@ -34,15 +50,17 @@ pub fn Ledger.new(flow: Flow) -> Ledger {
   }
 }
 
-// Records a loop, with all the weight that's left for it.
+// Records a loop, with all the weight that's left for it. Loops have to come before paths.
 pub fn Ledger.peel_loop(edit self, take steps: List<Int>) {
-  claim identical(@flow, old @flow)
+  proved require @paths.is_empty()
+  claim identical(@flow, old @flow) and @paths.is_empty()
 
   if not is_loop(@flow, steps) { panic("the search proposes only loops") }
   weight = narrowest(@left, steps)
   if weight == 0 { panic("the search proposes only loops that have flow left") }
 
   subtract(edit @left, steps, weight)
+  proof loop_uses_budget(@flow.network.links, old @left, @left, @surplus, steps, weight)
   @loops.push(Route { edges: steps, weight })
 }
 
@@ -61,11 +79,21 @@ pub fn Ledger.peel_path(edit self, take steps: List<Int>) {
   subtract(edit @left, steps, weight)
   @surplus[source] -= weight
   @surplus[sink] += weight
+  proof path_uses_budget(
+    @flow.network.links,
+    old @left,
+    @left,
+    old @surplus,
+    @surplus,
+    steps,
+    weight,
+  )
   @paths.push(Route { edges: steps, weight })
 }
 
 pub fn Ledger.finish(take self) -> Explanation {
   claim (old @flow).is_explained_by(result.paths, result.loops)
+  claim result.paths.size + result.loops.size <= (old @flow).edges.count(edge => edge.total > 0)
 
   if @left.any(amount => amount > 0) { panic("totals that balance are used up by loops and paths") }
   Explanation { paths: @paths, loops: @loops }
@@ -80,16 +108,10 @@ fn narrowest(left: [Int], steps: [Int]) -> Int {
 
 fn subtract(edit left: List<Int>, steps: [Int], weight: Int) {
   proved require steps.all_distinct(step => step)
-  claim left.size == old left.size
-  claim every edge, amount in left {
-    amount == (old left)[edge] - if steps.has(edge) { weight } else { 0 }
-  }
+  claim is_subtracted(old left, left, steps, weight)
 
   for at, step in steps {
-    invariant left.size == old left.size
-    invariant every edge, amount in left {
-      amount == (old left)[edge] - if steps[..at].has(edge) { weight } else { 0 }
-    }
+    invariant is_subtracted(old left, left, steps[..at], weight)
 
     left[step] -= weight
   }
