@@ -1,0 +1,117 @@
+// Runs large flows of awkward shapes through the built package, and prints how long each call
+// takes.
+
+import random
+import unravel { Edge, Flow }
+
+data Wrong { what: Text }
+
+fn link(from: Str, to: Str, total: Int) -> Edge { Edge { from, to, total } }
+
+// One path, much longer than a stack is deep.
+fn chain(length: Int) -> List<Edge> {
+  List.filled_by(length, at => {
+    link(if at == 0 { "s" } else { "{at}" }, if at == length - 1 { "t" } else { "{at + 1}" }, 7)
+  })
+}
+
+// Many short paths that all pass one hub.
+fn hub(spokes: Int) -> List<Edge> {
+  var edges = List<Edge>()
+  for at in 1..=spokes {
+    edges.extend([link("s", "hub", at), link("hub", "t", spokes + 1 - at)])
+  }
+
+  edges
+}
+
+// The search's worst case. Each path narrows the hub, and so changes the width of every way in.
+fn funnel(ways_in: Int, ways_out: Int) -> List<Edge> {
+  var edges = List.filled_by(ways_out, at => link("hub", "t", (at + 1) * ways_in))
+  for _ in 0..ways_in { edges.push(link("s", "hub", ways_out * (ways_out + 1) / 2)) }
+  edges
+}
+
+// A heavy trunk, with a little joining and leaving at each node.
+fn trunk(length: Int) -> List<Edge> {
+  var edges: List<Edge> = [link("s", "0", 1 << 40), link("{length}", "t", 1 << 40)]
+  for at in 0..length {
+    edges.extend([link("s", "{at}", 1), link("{at}", "t", 1), link("{at}", "{at + 1}", 1 << 40)])
+  }
+
+  edges
+}
+
+// The totals of random trips through layers of nodes, or of random round trips.
+fn layers(depth: Int, breadth: Int, trips: Int, is_circular: Bool) -> List<Edge> {
+  var rng = random.new(1), totals = Map<(Text, Text), Int>()
+  for _ in 0..trips {
+    weight = 1 + rng.below(1_000_000)
+    var place = rng.below(breadth)
+    start = if is_circular { "0/{place}" } else { "s" }
+    var node = copy start
+    for layer in 1..=depth {
+      place = (place + rng.below(5)) % breadth
+      next = "{layer}/{place}"
+      totals.get_or_insert((node, next), 0) += weight
+      node = next
+    }
+
+    totals.get_or_insert((node, if is_circular { start } else { "t" }), 0) += weight
+  }
+
+  totals.map(((from, to), total) => link(from, to, total))
+}
+
+fn run(name: Str, edges: [Edge]) {
+  started = Clock.monotonic()
+  flow = Flow.new(edges, ["s"], ["t"])
+  checked = Clock.monotonic()
+  explanation = flow.explain()
+  explained = Clock.monotonic()
+
+  var sums = List.filled(edges.size, 0)
+  routes = explanation.paths + explanation.loops
+  for route in routes {
+    for step in route.edges { sums[step] += route.weight }
+  }
+
+  if sums != edges.map(edge => edge.total) { fail Wrong { what: "{name} doesn't add up" } }
+  if routes.size > edges.size { fail Wrong { what: "{name} has too many routes" } }
+  if not explanation.paths.map(path => -path.weight).is_sorted() {
+    fail Wrong { what: "{name} has a path that's wider than the one before it" }
+  }
+
+  Console.print("{name}: {edges.size} edges checked in {checked - started}")
+  Console.print("  {routes.size} routes in {explained - checked}")
+  if explanation.loops.is_empty() { run_stretches(name, flow) }
+}
+
+fn run_stretches(name: Str, flow: Flow) {
+  started = Clock.monotonic()
+  stretches = flow.certain_stretches()
+  Console.print("  {stretches.size} stretches in {Clock.monotonic() - started}")
+
+  var is_covered = List.filled(flow.edges.size, false)
+  for stretch in stretches {
+    if flow.must_travel(stretch.edges) != stretch.amount {
+      fail Wrong { what: "{name} has two amounts for one stretch" }
+    }
+
+    for step in stretch.edges { is_covered[step] = true }
+  }
+
+  if is_covered.has(false) {
+    fail Wrong { what: "{name} has an edge that's in no stretch" }
+  }
+}
+
+fn main() {
+  run("chain", chain(1_000_000))
+  run("hub", hub(100_000))
+  run("funnel", funnel(300, 30_000))
+  run("trunk", trunk(100_000))
+  run("wide layers", layers(20, 1000, 50_000, false))
+  run("deep layers", layers(200, 20, 2000, false))
+  run("round trips", layers(20, 1000, 50_000, true))
+}
