@@ -125,7 +125,6 @@ fn Flow.add_longest_within(
   var first = 0, staying = i128(links[path[0]].total)
   for last, edge in path {
     invariant 0 <= first < max(last, 1), staying == @excess(path[first..max(last, 1)])
-    invariant every steps, amount in amounts { @is_certain(steps, amount) }
 
     if last > 0 { staying -= @network.bypassing(edge) }
     while staying <= 0 {

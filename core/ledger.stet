@@ -110,11 +110,7 @@ fn subtract(edit left: List<Int>, steps: [Int], weight: Int) {
   proved require steps.all_distinct(step => step)
   claim is_subtracted(old left, left, steps, weight)
 
-  for at, step in steps {
-    invariant is_subtracted(old left, left, steps[..at], weight)
-
-    left[step] -= weight
-  }
+  for step in steps { left[step] -= weight }
 }
 
 fn is_path(flow: Flow, steps: [Int]) -> Bool {

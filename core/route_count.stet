@@ -137,15 +137,6 @@ proof fn loop_uses_budget(
   prove every node, amount in surplus { amount == surplus_at(links, after, node) } by {
     moves_surplus(links, before, after, steps, weight, node)
   }
-
-  prove every step in steps {
-    if after[step] == 0 {
-      after.count(amount => amount > 0) < before.count(amount => amount > 0)
-    }
-  } by {
-    spec emptied = before.with_item_at(step, 0)
-    prove after.count(amount => amount > 0) <= emptied.count(amount => amount > 0)
-  }
 }
 
 proof fn path_uses_budget(
@@ -191,10 +182,6 @@ proof fn path_uses_budget(
     open_exits(links, after, node) <= open_exits(links, before, node)
   }
 
-  prove every node in 0..surplus_after.size {
-    allowed_at(links, after, surplus_after, node) <= allowed_at(links, before, surplus_before, node)
-  }
-
   // The count falls where the path first runs dry.
   spec dry = steps.find_where(step => after[step] == 0) else steps.size
   spec node = if surplus_after[source] == 0 {
@@ -208,7 +195,6 @@ proof fn path_uses_budget(
   prove allowed_at(links, after, surplus_after, node)
       < allowed_at(links, before, surplus_before, node) by {
     if surplus_after[source] == 0 {
-      prove is_open_exit(links, before, steps[0], node)
       has_open_exit(links, before, steps[0], node)
     } else {
       if dry < steps.size { closes_an_exit(links, before, after, steps[dry], node) }
@@ -252,9 +238,7 @@ proof fn flows_on(links: [Link], left: [Int], entry: Int, node: Int) {
   claim open_exits(links, left, node) > 0
 
   if open_exits(links, left, node) == 0 {
-    prove every edge in 0..links.size { not is_open_exit(links, left, edge, node) } by {
-      if is_open_exit(links, left, edge, node) { has_open_exit(links, left, edge, node) }
-    }
+    prove every edge in 0..links.size { not is_open_exit(links, left, edge, node) }
 
     sum_falls(links.size, entry, edge => share(links, left, edge, node), _ => 0)
   }
@@ -265,8 +249,6 @@ proof fn no_more_than_edges(links: [Link], left: [Int], surplus: [i128]) {
   claim paths_to_go(links, left, surplus) <= left.count(amount => amount > 0)
 
   exits_of_first_nodes(links, left, surplus.size)
-  prove paths_to_go(links, left, surplus)
-    <= range_list(0, surplus.size).sum(node => open_exits(links, left, node))
 }
 
 proof fn exits_of_first_nodes(links: [Link], left: [Int], count: Int) {

@@ -12,10 +12,7 @@ proof fn excess_without_first(flow: Flow, steps: [Int]) {
       + max(inflow(flow.edges, first.to), outflow(flow.edges, first.to))
       - first.total
 
-  if steps.size > 2 {
-    excess_without_first(flow, steps[..steps.size - 1])
-    prove steps[..steps.size - 1][1..] == steps[1..][..steps.size - 2]
-  }
+  if steps.size > 2 { excess_without_first(flow, steps[..steps.size - 1]) }
 }
 
 // Whatever paths explain the flow, they send at least a walk's excess along it.
@@ -25,11 +22,7 @@ internal proof fn excess_is_sent(flow: Flow, paths: [Route], steps: [Int]) {
 
   spec last = steps[steps.size - 1]
   prove carried(paths, last) == flow.edges[last].total
-  if steps.size == 1 {
-    prove every path in paths { travels(path.edges, steps) == path.edges.has(last) } by {
-      travels_one_edge(path.edges, steps)
-    }
-  } else {
+  if steps.size > 1 {
     spec before = steps[..steps.size - 1]
     spec node = flow.edges[last].from
     excess_is_sent(flow, paths, before)
@@ -44,13 +37,6 @@ internal proof fn excess_is_sent(flow: Flow, paths: [Route], steps: [Int]) {
     prove sent_along(paths, before) + carried(paths, last)
       <= sent_along(paths, steps) + visiting(flow, paths, node, flow.edges.size)
   }
-}
-
-proof fn travels_one_edge(route: [Int], steps: [Int]) {
-  require steps.size == 1
-  claim travels(route, steps) == route.has(steps[0])
-
-  prove every at in 0..route.size { has_at(route, steps, at) == (route[at] == steps[0]) }
 }
 
 // A path that travels all but a walk's last edge, or travels that edge, visits the node between
@@ -74,12 +60,6 @@ proof fn goes_on_or_bypasses(flow: Flow, path: [Int], steps: [Int]) {
   } by {
     spec end = at + before.size - 1
     prove path[end] == before[before.size - 1]
-    prove flow.edges[path[end]].to == flow.edges[last].from
-    prove end + 1 == path.size or flow.edges[path[end + 1]].from == flow.edges[last].from
-  }
-
-  prove every at in 1..path.size {
-    if path[at] == last { flow.edges[path[at - 1]].to == flow.edges[last].from }
   }
 }
 
@@ -111,7 +91,6 @@ proof fn visiting_is_limited(flow: Flow, paths: [Route], node: Text, count: Int)
   if count > 0 {
     visiting_is_limited(flow, paths, node, count - 1)
     spec edge = flow.edges[count - 1]
-    prove carried(paths, count - 1) == edge.total
     prove visiting(flow, paths, node, count)
       <= visiting(flow, paths, node, count - 1)
         + if counts_visit(flow, edge, node) { carried(paths, count - 1) } else { 0 }
