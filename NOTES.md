@@ -15,3 +15,16 @@
 5. Once the loops are out, each path is the widest one that's left.
 6. When I'm told how much must travel a stretch, no explanation sends less along it, and some explanation sends just that much.
 7. The certain stretches are all of those that every explanation contains, each as long as it can be.
+
+## Other rules
+
+- Names are compared exactly, byte for byte.
+- A source or a sink may be listed twice, or be on no edge. A flow that only circulates needs neither.
+- A negative total is reported before a node that's both a source and a sink, and that before any gaps. Only the first of either is named.
+- A gap is the inflow less the outflow. Gaps are listed in the order in which the edges first name their nodes.
+- Loops are taken out as they're met, following edges in the order given, and not widest first. Traffic both ways between two nodes is a loop, and so is a way back from a sink to a source.
+- Among paths of equal width, each step takes the way on that's widest from there. If those tie too, ending comes first, then the edge that was given first, and among sources, the one that the edges name first.
+- An edge that carries nothing is in no route and makes no loop. Nothing must travel a stretch that has one.
+- A loop anywhere in the flow rules out every question about stretches.
+- A certain stretch may be a single edge. Stretches with equal amounts are in the order of their edges' indexes.
+- Passing `nodes_along` an index that isn't an edge's is the caller's bug, and panics. `must_travel` fails instead.
