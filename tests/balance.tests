@@ -44,6 +44,27 @@ test "a node can't be both a source and a sink" {
   expect Flow.new(edges_of("s>t=1"), ["s", "t"], ["t"]) fails :both_source_and_sink("t")
 }
 
+test "only the first fault is named, and negative totals come first" {
+  sources: List<Text> = ["s", "b", "a"]
+  sinks: List<Text> = ["a", "b", "t"]
+  expect Flow.new(edges_of("s>x=1 x>t=-1 x>t=-2"), sources, sinks) fails :negative_total(1)
+  expect Flow.new(edges_of("s>x=1"), sources, sinks) fails :both_source_and_sink("b")
+}
+
+test "gaps are listed once each, as the edges first name their nodes" {
+  expect imbalances("c>a=1 b>a=2 a>d=1 c>b=4").map(each => each.node) == ["c", "a", "b", "d"]
+}
+
+test "names are compared exactly" {
+  expect imbalances("s>a=1 A>t=1").map(each => each.node) == ["a", "A"]
+}
+
+test "a source or a sink may be listed twice, be on no edge, or be left out" {
+  flow = Flow.new(edges_of("s>t=2"), ["s", "x", "s"], ["t", "t", "y"])
+  expect flow.explain().paths.map(path => path.weight) == [2]
+  expect Flow.new(edges_of("a>b=1 b>a=1"), [], []) succeeds
+}
+
 fn message(edges: Str, sinks: [Text]) -> Text {
   _ = Flow.new(edges_of(edges), ["s"], sinks) catch e { return "{e}" }
   "accepted"

@@ -31,6 +31,20 @@ test "a tie goes to the edge that was given first" {
   expect explained("s>b=2 s>a=2 a>t=2 b>t=2") == "sbt=2 sat=2"
 }
 
+test "in a tie, ending comes before going on" {
+  flow = Flow.new(edges_of("s>t=4 t>u=2"), ["s"], ["u", "t"])
+  expect routes_of(flow) == "st=2 stu=2"
+}
+
+test "of tied sources, the one that the edges name first is taken" {
+  flow = Flow.new(edges_of("x>b=0 a>t=2 c>t=2 b>t=2"), ["c", "a", "b"], ["t"])
+  expect routes_of(flow) == "bt=2 at=2 ct=2"
+}
+
+test "of equally wide paths, each step takes the way on that's widest from there" {
+  expect explained("s>m=2 s>m=2 s>m=1 m>a=2 m>b=3 a>t=2 b>t=3") == "smbt=2 smat=2 smbt=1"
+}
+
 test "edges between the same nodes are kept apart" {
   expect flow_of("s>t=2 s>t=0 s>t=5").explain().paths
     == [Route { edges: [2], weight: 5 }, Route { edges: [0], weight: 2 }]
@@ -85,6 +99,32 @@ test "a few real routes add up to the totals, and each path is the widest left" 
     expect flow.sources.has(nodes[0]) and flow.sinks.has(nodes[nodes.size - 1])
     expect path.weight > 0
       and model.walks(left).map(walk => model.width(left, walk)).max() == path.weight
+    left = model.without(left, path)
+  }
+
+  expect left.all(edge => edge.total == 0)
+}
+
+test "routes come in the order that a plain search finds them, in larger flows too" (seed: u64) {
+  var rng = random.new(seed)
+  flow = random_flow(edit rng, Shape {
+    nodes: 2 + rng.below([6, 40][rng.below(2)]),
+    paths: rng.below(30),
+    loops: rng.below(8),
+    max_weight: [1, 4, 1_000_000_000_000][rng.below(3)],
+  })
+
+  Explanation { paths, loops } = flow.explain()
+  var left = copy flow.edges
+  for route in loops {
+    expect model.first_loop(left) == route
+    left = model.without(left, route)
+  }
+
+  expect model.first_loop(left) is none
+
+  for path in paths {
+    expect model.widest_path(left) == path
     left = model.without(left, path)
   }
 

@@ -45,6 +45,67 @@ pub fn width(edges: [Edge], walk: [Int]) -> Int {
   most
 }
 
+// The nodes, in the order in which the edges first name them.
+fn node_names(edges: [Edge]) -> List<Text> {
+  var names = Set<Text>()
+  for edge in edges { names.extend([edge.from, edge.to]) }
+  names.keys()
+}
+
+// The loop that's met first, by following the first edge from which a loop can still be reached.
+pub fn first_loop(edges: [Edge]) -> Route? {
+  var live = List.filled_by(edges.size, step => step).filter(step => edges[step].total > 0)
+  loop {
+    starts = Set.of(live.map(step => edges[step].from))
+    if live.all(step => starts.has(edges[step].to)) { break }
+    live.retain(step => starts.has(edges[step].to))
+  }
+
+  var node =
+    copy try node_names(edges).first_where(name => live.any(step => edges[step].from == name))
+  var trail = List<Int>()
+  loop {
+    if trail.find_where(step => edges[step].from == node) is some(at) {
+      return Route {
+        edges: trail[at..],
+        weight: try trail[at..].map(step => edges[step].total).min(),
+      }
+    }
+
+    step = try live.first_where(step => edges[step].from == node)
+    trail.push(step)
+    node = edges[step].to
+  }
+}
+
+// The widest path of a flow with no loops. Ways are tried in the order that NOTES.md gives for
+// ties, and a later one only wins if it's wider.
+pub fn widest_path(edges: [Edge]) -> Route {
+  var known = Map<Text, Route>(), best = Route { edges: [], weight: 0 }
+  for node in node_names(edges) {
+    onward = widest_from(edges, node, edit known)
+    weight = min(surplus(edges, node), onward.weight)
+    if weight > best.weight { best = Route { edges: onward.edges, weight } }
+  }
+
+  best
+}
+
+fn widest_from(edges: [Edge], node: Text, edit known: Map<Text, Route>) -> Route {
+  if known.get(node) is some(answer) { return answer }
+
+  var best = Route { edges: [], weight: max(-surplus(edges, node), 0) }
+  for step, edge in edges {
+    if edge.from != node or edge.total == 0 { continue }
+    onward = widest_from(edges, edge.to, edit known)
+    weight = min(edge.total, onward.weight)
+    if weight > best.weight { best = Route { edges: [step] + onward.edges, weight } }
+  }
+
+  known[node] = best
+  best
+}
+
 pub fn contains(walk: [Int], stretch: [Int]) -> Bool {
   for at in 0..=walk.size - stretch.size {
     if walk[at..at + stretch.size] == stretch { return true }

@@ -112,5 +112,5 @@ test "the certain stretches are just the longest that every explanation contains
   stretches = flow.certain_stretches()
   expect stretches.size == longest.size
   expect Map.of(stretches, each => (copy each.edges, each.amount)) == longest
-  expect stretches.map(each => -each.amount).is_sorted()
+  expect stretches.map(each => (-each.amount, copy each.edges)).is_sorted()
 }
