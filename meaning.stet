@@ -31,20 +31,34 @@ pub spec fn is_flow(edges: [Edge], sources: [Text], sinks: [Text]) -> Bool {
   }
 }
 
-// The report names all the nodes that don't balance and no others, each with its true totals.
+pub spec fn is_first_negative(index: Int, edges: [Edge]) -> Bool {
+  0 <= index < edges.size
+    and edges[index].total < 0
+    and every earlier in 0..index { edges[earlier].total >= 0 }
+}
+
+pub spec fn is_first_also_a_sink(node: Text, sources: [Text], sinks: [Text]) -> Bool {
+  sinks.has(node) and any at in 0..sources.size {
+    sources[at] == node and every earlier in 0..at { not sinks.has(sources[earlier]) }
+  }
+}
+
+// The report names all the nodes that don't balance and no others, each once and with its true
+// totals.
 pub spec fn is_full_report(
   report: [Imbalance],
   edges: [Edge],
   sources: [Text],
   sinks: [Text],
 ) -> Bool {
-  (every each in report {
-    not balances_at(each.node, edges, sources, sinks)
-      and each.role == role_of(each.node, sources, sinks)
-      and each.inflow == inflow(edges, each.node)
-      and each.outflow == outflow(edges, each.node)
-      and each.gap == each.inflow - each.outflow
-  })
+  report.all_distinct(each => each.node)
+    and (every each in report {
+      not balances_at(each.node, edges, sources, sinks)
+        and each.role == role_of(each.node, sources, sinks)
+        and each.inflow == inflow(edges, each.node)
+        and each.outflow == outflow(edges, each.node)
+        and each.gap == each.inflow - each.outflow
+    })
     and every edge in edges {
       (balances_at(edge.from, edges, sources, sinks)
           or any each in report { each.node == edge.from })

@@ -54,7 +54,12 @@ pub fn Flow.new(edges: [Edge], sources: [Text], sinks: [Text]) -> Flow fails Flo
   }
 
   claim if fails :unbalanced(report) { is_full_report(report, edges, sources, sinks) }
-  claim if is_well_formed(edges, sources, sinks) { succeeds or fails :unbalanced(_) }
+  claim if fails :negative_total(index) { is_first_negative(index, edges) }
+  claim if fails :both_source_and_sink(node) { is_first_also_a_sink(node, sources, sinks) }
+
+  // Which refusal wins, when there's more than one fault.
+  claim (fails :negative_total(_)) == any edge in edges { edge.total < 0 }
+  claim is_well_formed(edges, sources, sinks) == (succeeds or fails :unbalanced(_))
 
   if edges.find_where(edge => edge.total < 0) is some(index) { fail :negative_total(index) }
 
