@@ -92,6 +92,25 @@ pub spec fn Flow.is_loop(self, steps: [Int]) -> Bool {
   @is_simple_walk(steps) and @edges[steps[steps.size - 1]].to == @edges[steps[0]].from
 }
 
+pub spec fn Flow.circulates(self, steps: [Int]) -> Bool {
+  @is_loop(steps) and every step in steps { @edges[step].total > 0 }
+}
+
+pub spec fn Flow.has_loop(self) -> Bool {
+  any steps: List<Int> { @circulates(steps) }
+}
+
+// Each edge leads from one of those nodes to the next.
+pub spec fn Flow.passes(self, steps: [Int], nodes: [Text]) -> Bool {
+  nodes.size == steps.size + 1 and every at, step in steps {
+    0 <= step < @edges.size and @edges[step].from == nodes[at] and @edges[step].to == nodes[at + 1]
+  }
+}
+
+pub spec fn Flow.has_loop_through(self, nodes: [Text]) -> Bool {
+  any steps: List<Int> { @circulates(steps) and @passes(steps, nodes) }
+}
+
 // How much the routes send along an edge. No path or loop has an edge twice.
 pub spec fn carried(routes: [Route], edge: Int) -> Int {
   routes.sum(route => if route.edges.has(edge) { route.weight } else { 0 })

@@ -43,7 +43,11 @@ pub fn Flow.edges_along(self, nodes: [Text]) -> List<Int> fails StretchError {
 // How much must travel the whole stretch, whichever explanation is true. It's 0 if some explanation
 // does without the stretch.
 pub fn Flow.must_travel(self, steps: [Int]) -> Int fails HasLoop | StretchError {
-  claim succeeds == (@first_loop is none and @is_walk(steps))
+  claim never panics
+  claim terminates
+  claim succeeds == (not @has_loop() and @is_walk(steps))
+  claim (fails HasLoop(_)) == @has_loop()
+  claim if fails HasLoop(found) { @has_loop_through(found.nodes) }
   claim if succeeds { result == max(@excess(steps), 0) }
 
   @refuse_loops()
@@ -58,20 +62,22 @@ pub fn Flow.must_travel(self, steps: [Int]) -> Int fails HasLoop | StretchError 
     }
   }
 
-  var staying = i128(@edges[steps[0]].total)
+  var staying = @edges[steps[0]].total
   for at in 1..steps.size {
-    invariant staying == @excess(steps[..at])
+    invariant staying == max(@excess(steps[..at]), 0)
 
-    staying -= @network.bypassing(steps[at])
+    proof is_within_traffic(self, steps[at])
+    staying = Int(max(staying - @network.bypassing(steps[at]), 0))
   }
 
-  Int(max(staying, 0))
+  staying
 }
 
 // The stretches that every explanation contains, and that can't be made longer at either end. Those
 // with the largest amounts come first, and ties are in the order of their edges' indexes.
 pub fn Flow.certain_stretches(self) -> List<Stretch> fails HasLoop {
-  claim succeeds == (@first_loop is none)
+  claim succeeds == not @has_loop()
+  claim if fails HasLoop(found) { @has_loop_through(found.nodes) }
   claim if succeeds {
     every stretch in result { @is_certain(stretch.edges, stretch.amount) }
   }
@@ -143,6 +149,10 @@ fn Flow.add_longest_within(
 }
 
 fn Flow.refuse_loops(self) fails HasLoop {
+  claim fails == @has_loop(), fails == (@first_loop is not none)
+  claim if fails HasLoop(found) { @has_loop_through(found.nodes) }
+
+  proof loop_is_known(self)
   if @first_loop is some(steps) { fail HasLoop { nodes: @nodes_along(steps) } }
 }
 

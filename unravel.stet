@@ -8,6 +8,7 @@ part meaning, stretches, proofs/stretches
 import ./core/ledger { Ledger }
 import ./core/loops { LoopSearch }
 import ./core/network { Network, Node }
+import ./core/walks { is_open_walk, is_ranked, only_descends }
 import ./core/widest { WidestSearch }
 
 // How much went directly from one node to another. Everything else refers to an edge by its index
@@ -40,14 +41,23 @@ pub type Flow {
   internal readonly network: Network,
   // The edges of one of the flow's loops, if it has any.
   first_loop: List<Int>?,
+  // If it has none, an order of its nodes that shows so.
+  ranks: ProofOnly<List<Int>>,
 }
   claim @network.describes(@edges, @sources, @sinks)
   claim is_flow(@edges, @sources, @sinks)
+  claim if @first_loop is some(steps) {
+    @circulates(steps)
+  } else {
+    is_ranked(@network.links, @edges.map(edge => edge.total), @ranks)
+  }
 
 // Checks that the totals balance. Routes may start only at `sources` and end only at `sinks`, and
 // every other node has to send just what it receives. All the nodes that don't balance are reported
 // together, in the order in which the edges first name them.
 pub fn Flow.new(edges: [Edge], sources: [Text], sinks: [Text]) -> Flow fails FlowError {
+  claim never panics
+  claim terminates
   claim succeeds == is_flow(edges, sources, sinks)
   claim if succeeds {
     result.edges == edges and result.sources == sources and result.sinks == sinks
@@ -75,7 +85,16 @@ pub fn Flow.new(edges: [Edge], sources: [Text], sinks: [Text]) -> Flow fails Flo
 
   var search = LoopSearch.new(numbered)
   first_loop = search.next(edges.map(edge => edge.total))
-  Flow { edges, sources, sinks, network: numbered, first_loop }
+  prove if first_loop is some(steps) {
+    every step in steps {
+      0 <= step < edges.size
+        and edges[step].total > 0
+        and edges[step].from == numbered.nodes[numbered.links[step].from].name
+        and edges[step].to == numbered.nodes[numbered.links[step].to].name
+    }
+  }
+
+  Flow { edges, sources, sinks, network: numbered, first_loop, ranks: search.ranks }
 }
 
 // Takes out loops until there are none, and then the widest path that's left until nothing is. So
@@ -98,6 +117,7 @@ pub fn Flow.explain(self) -> Explanation {
 // with.
 pub fn Flow.nodes_along(self, steps: [Int]) -> List<Text> {
   require steps.all(step => 0 <= step < @edges.size)
+  claim if @is_walk(steps) { @passes(steps, result) }
 
   first = steps.first() else return []
   var nodes: List<Text> = [@edges[first].from]

@@ -16,6 +16,8 @@ pub type Network {
   numbers: Map<Text, ()>,
 }
   claim every link in @links { link.from < @nodes.size and link.to < @nodes.size }
+  claim @exits.size == @nodes.size, are_exits_of(@exits, @links)
+  claim @numbers.size == @nodes.size
 
 // Numbers the nodes in the order in which the edges first name them.
 pub fn Network.new(edges: [Edge], sources: [Text], sinks: [Text]) -> Network {
@@ -26,6 +28,10 @@ pub fn Network.new(edges: [Edge], sources: [Text], sinks: [Text]) -> Network {
   var inflows = List.filled(names.size, i128(0)), outflows = List.filled(names.size, i128(0))
   for index, link in links {
     invariant inflows.size == names.size, outflows.size == names.size
+    invariant every node in 0..names.size {
+      inflows[node].abs() <= index << 63 and outflows[node].abs() <= index << 63
+    }
+
     invariant every node, name in names {
       inflows[node] == unravel.inflow(edges[..index], name)
         and outflows[node] == unravel.outflow(edges[..index], name)
@@ -69,8 +75,16 @@ pub fn Network.bypassing(self, edge: Int) -> i128 {
 }
 
 fn exits_by_node(links: [Link], node_count: Size) -> List<List<Int>> {
+  proved require every link in links { link.from < node_count }
+  claim result.size == node_count, are_exits_of(result, links)
+
   var exits = List.filled(node_count, List<Int>())
-  for edge, link in links { exits[link.from].push(edge) }
+  for edge, link in links {
+    invariant exits.size == node_count, are_exits_of(exits, links[..edge])
+
+    exits[link.from].push(edge)
+  }
+
   exits
 }
 
@@ -108,4 +122,11 @@ pub spec fn stand_for(links: [Link], edges: [Edge], names: [Text]) -> Bool {
       and names[link.to] == edges[index].to
       and link.total == edges[index].total
   }
+}
+
+// Each node's list has all the edges that leave it, and no others.
+pub spec fn are_exits_of(exits: [List<Int>], links: [Link]) -> Bool {
+  (every node, edges in exits {
+    every edge in edges { 0 <= edge < links.size and links[edge].from == node }
+  }) and every edge, link in links { link.from < exits.size and exits[link.from].has(edge) }
 }

@@ -96,3 +96,25 @@ proof fn visiting_is_limited(flow: Flow, paths: [Route], node: Text, count: Int)
         + if counts_visit(flow, edge, node) { carried(paths, count - 1) } else { 0 }
   }
 }
+
+// The search that Flow.new ran missed no loop, and made none up.
+proof fn loop_is_known(flow: Flow) {
+  claim flow.has_loop() == (flow.first_loop is not none)
+
+  if flow.first_loop is none {
+    prove every steps: List<Int> {
+      if flow.circulates(steps) { false }
+    } by {
+      only_descends(flow.network.links, flow.edges.map(edge => edge.total), flow.ranks, steps)
+    }
+  }
+}
+
+// An edge's total is part of the traffic at both its ends.
+proof fn is_within_traffic(flow: Flow, edge: Int) {
+  require 0 <= edge < flow.edges.size
+
+  spec link = flow.network.links[edge]
+  claim 0 <= link.total <= flow.network.nodes[link.from].outflow
+  claim link.total <= flow.network.nodes[link.to].inflow
+}
