@@ -46,6 +46,9 @@ pub type Flow {
 }
   claim @network.describes(@edges, @sources, @sinks)
   claim is_flow(@edges, @sources, @sinks)
+  claim every node in @network.nodes {
+    is_balanced(node) and node.inflow >= 0 and node.outflow >= 0
+  }
   claim if @first_loop is some(steps) {
     @circulates(steps)
   } else {
@@ -104,13 +107,35 @@ pub fn Flow.explain(self) -> Explanation {
   claim @is_explained_by(result.paths, result.loops)
   claim result.paths.size + result.loops.size <= @edges.count(edge => edge.total > 0)
 
-  var books = Ledger.new(self), loop_search = LoopSearch.new(@network)
-  while loop_search.next(books.left) is some(steps) { books.peel_loop(steps) }
+  var books = Ledger.new(self)
+  _ = peel_loops(edit books, @network)
 
   var path_search = WidestSearch.new(books)
   while path_search.next(books) is some(steps) { books.peel_path(steps) }
 
   books.finish()
+}
+
+// Takes out loops until there are none. For proofs, it returns the ranks that show so.
+fn peel_loops(edit books: Ledger, numbered: Network) -> ProofOnly<List<Int>> {
+  proved require books.paths.is_empty(), identical(numbered, books.flow.network)
+  claim never panics
+  claim terminates
+  claim identical(books.flow, old books.flow), books.paths.is_empty()
+  claim result.size == numbered.nodes.size, is_ranked(numbered.links, books.left, result)
+
+  var search = LoopSearch.new(numbered)
+  while search.next(books.left) is some(steps) {
+    invariant identical(books.flow, old books.flow), books.paths.is_empty()
+    invariant identical(search.network, numbered),
+      search.has_sound_trail(),
+      search.agrees_with(books.left)
+    decreases books.left.count(amount => amount > 0)
+
+    books.peel_loop(steps)
+  }
+
+  search.ranks
 }
 
 // The names of the nodes that a route passes, in order. A loop ends with the name that it began

@@ -6,6 +6,7 @@ part route_count
 
 import ../unravel { Explanation, Flow, Route, carried }
 import ./network { Link }
+import ./walks { can_carry, is_open_loop }
 
 pub type Ledger {
   pub readonly flow: read Flow,
@@ -15,7 +16,7 @@ pub type Ledger {
   // more to send, and negative at a sink that has more to receive.
   pub readonly surplus: List<i128>,
   pub readonly paths: List<Route>,
-  loops: List<Route>,
+  pub readonly loops: List<Route>,
 }
   claim @left.size == @flow.edges.size, @surplus.size == @flow.network.nodes.size
   claim every path in @paths { path.weight > 0 and @flow.is_path(path.edges) }
@@ -25,6 +26,11 @@ pub type Ledger {
       and amount + carried(@paths, edge) + carried(@loops, edge) == @flow.edges[edge].total
   }
   claim is_surplus_of(@surplus, @flow.network.links, @left)
+
+  // A surplus only shrinks, so it's never at a node that isn't a source or a sink.
+  claim every node, each in @flow.network.nodes {
+    min(each.outflow - each.inflow, 0) <= @surplus[node] <= max(each.outflow - each.inflow, 0)
+  }
 
   // Each route uses up one of a budget that starts as the number of edges that carry flow.
   claim @paths.size
@@ -37,7 +43,8 @@ pub type Ledger {
     <= @flow.edges.count(edge => edge.total > 0)
 
 pub fn Ledger.new(flow: Flow) -> Ledger {
-  claim identical(result.flow, flow) and result.paths.is_empty()
+  claim never panics
+  claim identical(result.flow, flow) and result.paths.is_empty() and result.loops.is_empty()
 
   proof starts_with_its_surplus(flow)
 
@@ -52,8 +59,14 @@ pub fn Ledger.new(flow: Flow) -> Ledger {
 
 // Records a loop, with all the weight that's left for it. Loops have to come before paths.
 pub fn Ledger.peel_loop(edit self, take steps: List<Int>) {
-  proved require @paths.is_empty()
+  proved require @paths.is_empty(), is_open_loop(@flow.network.links, @left, steps)
+  claim never panics
   claim identical(@flow, old @flow) and @paths.is_empty()
+  claim every edge, amount in @left {
+    amount == (old @left)[edge] or (amount < (old @left)[edge] and (old steps).has(edge))
+  }
+
+  claim @left.count(amount => amount > 0) < (old @left).count(amount => amount > 0)
 
   if not is_loop(@flow, steps) { panic("the search proposes only loops") }
   weight = narrowest(@left, steps)
@@ -67,7 +80,13 @@ pub fn Ledger.peel_loop(edit self, take steps: List<Int>) {
 // Records a path, with all the weight that's left for it. That can be less than its edges allow,
 // where other paths pass through its source or its sink.
 pub fn Ledger.peel_path(edit self, take steps: List<Int>) {
-  claim identical(@flow, old @flow)
+  claim identical(@flow, old @flow), @loops == old @loops, @follows(old self)
+
+  // It gets all the weight that it can carry.
+  claim @paths.size == old @paths.size + 1, (old @paths).is_prefix_of(@paths)
+  claim every weight: Int {
+    not (old self).can_carry(old steps, weight) or weight <= @paths[@paths.size - 1].weight
+  }
 
   if not is_path(@flow, steps) { panic("the search proposes only paths") }
   source = @flow.network.links[steps[0]].from
@@ -91,6 +110,19 @@ pub fn Ledger.peel_path(edit self, take steps: List<Int>) {
   @paths.push(Route { edges: steps, weight })
 }
 
+pub spec fn Ledger.can_carry(self, steps: [Int], weight: Int) -> Bool {
+  can_carry(@flow.network.links, @left, @surplus, steps, weight)
+}
+
+// No edge has more left than it had, and no surplus has moved away from 0.
+pub spec fn Ledger.follows(self, earlier: Ledger) -> Bool {
+  identical(@flow, earlier.flow)
+    and (every edge, amount in @left { amount <= earlier.left[edge] })
+    and every node, amount in @surplus {
+      min(earlier.surplus[node], 0) <= amount <= max(earlier.surplus[node], 0)
+    }
+}
+
 pub fn Ledger.finish(take self) -> Explanation {
   claim (old @flow).is_explained_by(result.paths, result.loops)
   claim result.paths.size + result.loops.size <= (old @flow).edges.count(edge => edge.total > 0)
@@ -100,6 +132,8 @@ pub fn Ledger.finish(take self) -> Explanation {
 }
 
 fn narrowest(left: [Int], steps: [Int]) -> Int {
+  proved require steps.size > 0, every step in steps { 0 <= step < left.size }
+  claim never panics
   claim (every step in steps { result <= left[step] })
     and any step in steps { result == left[step] }
 
@@ -108,13 +142,15 @@ fn narrowest(left: [Int], steps: [Int]) -> Int {
 
 fn subtract(edit left: List<Int>, steps: [Int], weight: Int) {
   proved require steps.all_distinct(step => step)
+  proved require every step in steps { 0 <= step < left.size and 0 <= weight <= left[step] }
+  claim never panics
   claim is_subtracted(old left, left, steps, weight)
 
   for step in steps { left[step] -= weight }
 }
 
 fn is_path(flow: Flow, steps: [Int]) -> Bool {
-  claim if result { flow.is_path(steps) }
+  claim result == flow.is_path(steps)
 
   nodes = flow.network.nodes
   links = flow.network.links
@@ -127,14 +163,14 @@ fn is_path(flow: Flow, steps: [Int]) -> Bool {
 }
 
 fn is_loop(flow: Flow, steps: [Int]) -> Bool {
-  claim if result { flow.is_loop(steps) }
+  claim result == flow.is_loop(steps)
 
   links = flow.network.links
   is_simple_walk(flow, steps) and links[steps[steps.size - 1]].to == links[steps[0]].from
 }
 
 fn is_simple_walk(flow: Flow, steps: [Int]) -> Bool {
-  claim if result { flow.is_simple_walk(steps) }
+  claim result == flow.is_simple_walk(steps)
 
   links = flow.network.links
   if steps.is_empty() or steps.any(step => not 0 <= step < links.size) { return false }
