@@ -9,7 +9,7 @@ import ./core/ledger { Ledger }
 import ./core/loops { LoopSearch }
 import ./core/network { Network, Node }
 import ./core/walks { is_open_walk, is_ranked, only_descends }
-import ./core/widest { WidestSearch }
+import ./core/widest { WidestSearch, outlasts_a_path }
 
 // How much went directly from one node to another. Everything else refers to an edge by its index
 // in the list that the Flow was made from, so two edges may join the same nodes.
@@ -108,11 +108,8 @@ pub fn Flow.explain(self) -> Explanation {
   claim result.paths.size + result.loops.size <= @edges.count(edge => edge.total > 0)
 
   var books = Ledger.new(self)
-  _ = peel_loops(edit books, @network)
-
-  var path_search = WidestSearch.new(books)
-  while path_search.next(books) is some(steps) { books.peel_path(steps) }
-
+  ranks = peel_loops(edit books, @network)
+  peel_paths(edit books, ranks)
   books.finish()
 }
 
@@ -136,6 +133,27 @@ fn peel_loops(edit books: Ledger, numbered: Network) -> ProofOnly<List<Int>> {
   }
 
   search.ranks
+}
+
+// Takes out the widest path until there are none.
+fn peel_paths(edit books: Ledger, ranks: ProofOnly<List<Int>>) {
+  proved require books.paths.is_empty(), ranks.size == books.surplus.size
+  proved require is_ranked(books.flow.network.links, books.left, ranks)
+  claim never panics
+  claim terminates
+  claim identical(books.flow, old books.flow)
+
+  var search = WidestSearch.new(books, ranks)
+  while search.next(books) is some(steps) {
+    invariant identical(books.flow, old books.flow),
+      search.agrees_with(books),
+      search.round == books.paths.size
+    decreases books.left.size - books.paths.size
+
+    spec before = books
+    books.peel_path(steps)
+    proof outlasts_a_path(search, before, books)
+  }
 }
 
 // The names of the nodes that a route passes, in order. A loop ends with the name that it began

@@ -6,7 +6,7 @@ part route_count
 
 import ../unravel { Explanation, Flow, Route, carried }
 import ./network { Link }
-import ./walks { can_carry, is_open_loop }
+import ./walks { can_carry, is_open_loop, never_returns }
 
 pub type Ledger {
   pub readonly flow: read Flow,
@@ -80,6 +80,8 @@ pub fn Ledger.peel_loop(edit self, take steps: List<Int>) {
 // Records a path, with all the weight that's left for it. That can be less than its edges allow,
 // where other paths pass through its source or its sink.
 pub fn Ledger.peel_path(edit self, take steps: List<Int>) {
+  proved require @can_carry(steps, 1), never_returns(@flow.network.links, steps)
+  claim never panics
   claim identical(@flow, old @flow), @loops == old @loops, @follows(old self)
 
   // It gets all the weight that it can carry.
