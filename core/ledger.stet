@@ -6,6 +6,10 @@ part route_count
 
 import ../unravel { Explanation, Flow, Route, carried }
 import ./network { Link }
+import ./surplus {
+  enters, is_peeled, is_subtracted, is_surplus_of, leaves, moves_surplus, share,
+  starts_with_its_surplus, sum_falls, surplus_at,
+}
 import ./walks { can_carry, is_open_loop, never_returns }
 
 pub type Ledger {
