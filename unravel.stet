@@ -5,7 +5,7 @@ pub module
 
 part meaning, stretches, proofs/stretches
 
-import ./core/ledger { Ledger }
+import ./core/ledger { Ledger, no_flow_is_stranded }
 import ./core/loops { LoopSearch }
 import ./core/network { Network, Node }
 import ./core/walks { is_open_walk, is_ranked, only_descends }
@@ -104,6 +104,8 @@ pub fn Flow.new(edges: [Edge], sources: [Text], sinks: [Text]) -> Flow fails Flo
 // the paths come widest first. This is one explanation of what may be many, and there may be a
 // shorter one.
 pub fn Flow.explain(self) -> Explanation {
+  claim never panics
+  claim terminates
   claim @is_explained_by(result.paths, result.loops)
   claim result.paths.size + result.loops.size <= @edges.count(edge => edge.total > 0)
 
@@ -142,6 +144,7 @@ fn peel_paths(edit books: Ledger, ranks: ProofOnly<List<Int>>) {
   claim never panics
   claim terminates
   claim identical(books.flow, old books.flow)
+  claim every amount in books.left { amount == 0 }
 
   var search = WidestSearch.new(books, ranks)
   while search.next(books) is some(steps) {
@@ -154,6 +157,8 @@ fn peel_paths(edit books: Ledger, ranks: ProofOnly<List<Int>>) {
     books.peel_path(steps)
     proof outlasts_a_path(search, before, books)
   }
+
+  proof no_flow_is_stranded(books, search.ranks)
 }
 
 // The names of the nodes that a route passes, in order. A loop ends with the name that it began

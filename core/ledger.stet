@@ -7,10 +7,10 @@ part route_count
 import ../unravel { Explanation, Flow, Route, carried }
 import ./network { Link }
 import ./surplus {
-  enters, is_peeled, is_subtracted, is_surplus_of, leaves, moves_surplus, share,
-  starts_with_its_surplus, sum_falls, surplus_at,
+  ends_there, enters, is_peeled, is_subtracted, is_surplus_of, leaves, moves_surplus, share,
+  starts_there, starts_with_its_surplus, sum_falls, surplus_at,
 }
-import ./walks { can_carry, is_open_loop, never_returns }
+import ./walks { can_carry, extended, is_open_loop, is_ranked, never_returns, only_descends }
 
 pub type Ledger {
   pub readonly flow: read Flow,
@@ -130,11 +130,33 @@ pub spec fn Ledger.follows(self, earlier: Ledger) -> Bool {
 }
 
 pub fn Ledger.finish(take self) -> Explanation {
+  proved require every amount in @left { amount == 0 }
+  claim never panics
+  claim result.paths == old @paths, result.loops == old @loops
   claim (old @flow).is_explained_by(result.paths, result.loops)
   claim result.paths.size + result.loops.size <= (old @flow).edges.count(edge => edge.total > 0)
 
   if @left.any(amount => amount > 0) { panic("totals that balance are used up by loops and paths") }
   Explanation { paths: @paths, loops: @loops }
+}
+
+// In a flow with no loops, whatever is left on an edge is on some path.
+pub proof fn no_flow_is_stranded(books: Ledger, ranks: [Int]) {
+  spec links = books.flow.network.links
+
+  require is_ranked(links, books.left, ranks), ranks.size == books.surplus.size
+  require every route: Route { not books.can_carry(route.edges, route.weight) }
+
+  claim every amount in books.left { amount == 0 }
+
+  if books.left.find_where(amount => amount > 0) is some(edge) {
+    spec steps = extended(links, books.left, ranks, [edge])
+    only_descends(links, books.left, ranks, steps)
+    starts_there(links, books.left, steps[0])
+    ends_there(links, books.left, steps[steps.size - 1])
+    spec route = Route { edges: steps, weight: 1 }
+    prove books.can_carry(route.edges, route.weight)
+  }
 }
 
 fn narrowest(left: [Int], steps: [Int]) -> Int {

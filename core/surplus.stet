@@ -3,6 +3,7 @@
 
 import ../unravel { Flow }
 import ./network { Link }
+import ./walks { has_no_entry, has_no_exit }
 
 pub spec fn is_subtracted(before: [Int], after: [Int], steps: [Int], weight: Int) -> Bool {
   after.size == before.size and every edge, amount in after {
@@ -115,4 +116,22 @@ pub proof fn sum_falls(count: Int, at: Int, after: fn(Int) -> Int, before: fn(In
   } else {
     sum_le(range_list(0, at), after, before)
   }
+}
+
+// What enters a node that has no way out ends there.
+pub proof fn ends_there(links: [Link], left: [Int], entry: Int) {
+  require left.size == links.size, every amount in left { amount >= 0 }
+  require 0 <= entry < left.size, left[entry] > 0, has_no_exit(links, left, links[entry].to)
+  claim surplus_at(links, left, links[entry].to) < 0
+
+  sum_falls(links.size, entry, edge => share(links, left, edge, links[entry].to), _ => 0)
+}
+
+// What leaves a node that has no way in starts there.
+pub proof fn starts_there(links: [Link], left: [Int], exit: Int) {
+  require left.size == links.size, every amount in left { amount >= 0 }
+  require 0 <= exit < left.size, left[exit] > 0, has_no_entry(links, left, links[exit].from)
+  claim surplus_at(links, left, links[exit].from) > 0
+
+  sum_falls(links.size, exit, _ => 0, edge => share(links, left, edge, links[exit].from))
 }

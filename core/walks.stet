@@ -62,7 +62,38 @@ pub proof fn only_descends(links: [Link], left: [Int], ranks: [Int], steps: [Int
     }
   }
 
-  claim never_returns(links, steps)
+  claim never_returns(links, steps), steps.all_distinct(step => step), steps.size <= links.size
 
   if steps.size > 1 { only_descends(links, left, ranks, steps[..steps.size - 1]) }
+  pigeonhole_in_range(steps, step => step, 0, links.size)
+}
+
+pub spec fn has_no_exit(links: [Link], left: [Int], node: Int) -> Bool {
+  every edge, link in links { link.from != node or (left.get(edge) else 0) <= 0 }
+}
+
+pub spec fn has_no_entry(links: [Link], left: [Int], node: Int) -> Bool {
+  every edge, link in links { link.to != node or (left.get(edge) else 0) <= 0 }
+}
+
+// Makes a walk longer at both ends, for as long as there's an edge with flow left.
+pub spec fn extended(links: [Link], left: [Int], ranks: [Int], steps: [Int]) -> [Int] {
+  require is_ranked(links, left, ranks), is_open_walk(links, left, steps)
+  decreases ranks.size - ranks[links[steps[0]].from] + ranks[links[steps[steps.size - 1]].to]
+  claim is_open_walk(links, left, result), every step in steps { result.has(step) }
+  claim has_no_entry(links, left, links[result[0]].from)
+  claim has_no_exit(links, left, links[result[result.size - 1]].to)
+
+  start = links[steps[0]].from
+  end = links[steps[steps.size - 1]].to
+  edges = range_list(0, links.size)
+  if edges.find_where(edge => left[edge] > 0 and links[edge].from == end) is some(exit) {
+    return extended(links, left, ranks, steps + [exit])
+  }
+
+  if edges.find_where(edge => left[edge] > 0 and links[edge].to == start) is some(entry) {
+    return extended(links, left, ranks, [entry] + steps)
+  }
+
+  steps
 }
