@@ -123,6 +123,49 @@ pub spec fn Flow.is_explained_by(self, paths: [Route], loops: [Route]) -> Bool {
     and every index, edge in @edges { carried(paths, index) + carried(loops, index) == edge.total }
 }
 
+// The paths don't make a loop between them, so all that circulates is in the explanation's loops.
+pub spec fn Flow.has_no_loop_among(self, paths: [Route]) -> Bool {
+  every steps: List<Int> {
+    not @is_loop(steps) or any step in steps { carried(paths, step) == 0 }
+  }
+}
+
+// How much of each edge's total those routes don't carry.
+pub spec fn Flow.left_by(self, paths: [Route], loops: [Route]) -> [Int] {
+  range_list(0, @edges.size)
+    .map(edge => @edges[edge].total - carried(paths, edge) - carried(loops, edge))
+}
+
+// How much more is left to leave the node than to enter it.
+pub spec fn Flow.unsent(self, left: [Int], node: Text) -> Int {
+  range_list(0, min(@edges.size, left.size)).sum(edge => {
+    (if @edges[edge].from == node { left[edge] } else { 0 })
+      - if @edges[edge].to == node { left[edge] } else { 0 }
+  })
+}
+
+// The path could be taken out of what's left, and the rest would still balance.
+pub spec fn Flow.has_room_for(self, left: [Int], path: Route) -> Bool {
+  steps = path.edges
+  left.size == @edges.size
+    and @is_path(steps)
+    and path.weight > 0
+    and (every step in steps { left[step] >= path.weight })
+    and @unsent(left, @edges[steps[0]].from) >= path.weight
+    and @unsent(left, @edges[steps[steps.size - 1]].to) <= -path.weight
+}
+
+pub spec fn Flow.is_widest(self, left: [Int], path: Route) -> Bool {
+  @has_room_for(left, path) and every other: Route {
+    not @has_room_for(left, other) or other.weight <= path.weight
+  }
+}
+
+// Each path is the widest that the loops and the paths before it leave.
+pub spec fn Flow.is_widest_first(self, paths: [Route], loops: [Route]) -> Bool {
+  every at, path in paths { @is_widest(@left_by(paths[..at], loops), path) }
+}
+
 // What enters a walk by its first edge, less all that could leave it on the way.
 pub spec fn Flow.excess(self, steps: [Int]) -> Int {
   last = steps.last() else return 0

@@ -3,11 +3,12 @@
 
 pub module
 
-part meaning, stretches, proofs/stretches
+part meaning, stretches, proofs/explain, proofs/stretches
 
 import ./core/ledger { Ledger, no_flow_is_stranded }
 import ./core/loops { LoopSearch }
 import ./core/network { Network, Node }
+import ./core/surplus { share, surplus_at }
 import ./core/walks { is_open_walk, is_ranked, only_descends }
 import ./core/widest { WidestSearch, outlasts_a_path }
 
@@ -108,10 +109,15 @@ pub fn Flow.explain(self) -> Explanation {
   claim terminates
   claim @is_explained_by(result.paths, result.loops)
   claim result.paths.size + result.loops.size <= @edges.count(edge => edge.total > 0)
+  claim @has_no_loop_among(result.paths), result.loops.is_empty() == not @has_loop()
+  claim @is_widest_first(result.paths, result.loops)
+  claim every at in 1..result.paths.size { result.paths[at - 1].weight >= result.paths[at].weight }
 
   var books = Ledger.new(self)
   ranks = peel_loops(edit books, @network)
+  spec without_loops = books
   peel_paths(edit books, ranks)
+  proof all_loops_are_out(self, without_loops.left, ranks, books.paths, books.loops)
   books.finish()
 }
 
@@ -145,17 +151,27 @@ fn peel_paths(edit books: Ledger, ranks: ProofOnly<List<Int>>) {
   claim terminates
   claim identical(books.flow, old books.flow)
   claim every amount in books.left { amount == 0 }
+  claim books.loops == old books.loops, books.flow.is_widest_first(books.paths, books.loops)
+  claim every at in 1..books.paths.size { books.paths[at - 1].weight >= books.paths[at].weight }
 
   var search = WidestSearch.new(books, ranks)
   while search.next(books) is some(steps) {
     invariant identical(books.flow, old books.flow),
       search.agrees_with(books),
       search.round == books.paths.size
+    invariant books.loops == old books.loops, books.flow.is_widest_first(books.paths, books.loops)
+    invariant every at in 1..books.paths.size {
+      books.paths[at - 1].weight >= books.paths[at].weight
+    }
+
+    invariant if books.paths.last() is some(last) { has_none_wider(books, last.weight) }
     decreases books.left.size - books.paths.size
 
     spec before = books
     books.peel_path(steps)
     proof outlasts_a_path(search, before, books)
+    prove has_none_wider(before, books.paths[before.paths.size].weight)
+    proof took_the_widest(before, books)
   }
 
   proof no_flow_is_stranded(books, search.ranks)

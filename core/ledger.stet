@@ -90,6 +90,8 @@ pub fn Ledger.peel_path(edit self, take steps: List<Int>) {
 
   // It gets all the weight that it can carry.
   claim @paths.size == old @paths.size + 1, (old @paths).is_prefix_of(@paths)
+  claim @paths[@paths.size - 1].edges == old steps,
+    (old self).can_carry(old steps, @paths[@paths.size - 1].weight)
   claim every weight: Int {
     not (old self).can_carry(old steps, weight) or weight <= @paths[@paths.size - 1].weight
   }
