@@ -193,3 +193,6 @@ pub spec fn has_at(route: [Int], steps: [Int], at: Int) -> Bool {
 pub spec fn sent_along(paths: [Route], steps: [Int]) -> Int {
   paths.sum(path => if travels(path.edges, steps) { path.weight } else { 0 })
 }
+
+// Any number of paths, which may be more than a List can hold.
+pub spec data Paths { paths: List<Route> }

@@ -3,12 +3,15 @@
 
 pub module
 
-part meaning, stretches, proofs/explain, proofs/stretches
+part meaning, stretches, proofs/exact, proofs/explain, proofs/stretches
 
 import ./core/ledger { Ledger, no_flow_is_stranded }
 import ./core/loops { LoopSearch }
 import ./core/network { Network, Node }
-import ./core/surplus { share, surplus_at }
+import ./core/sparing {
+  is_other_exit, is_whole_path, sparing_path, sparing_path_spares, staying, unavoidable,
+}
+import ./core/surplus { is_peeled, moves_surplus, starts_with_its_surplus, surplus_at }
 import ./core/walks { is_open_walk, is_ranked, only_descends }
 import ./core/widest { WidestSearch, outlasts_a_path }
 
