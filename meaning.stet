@@ -180,6 +180,15 @@ pub spec fn Flow.is_certain(self, steps: [Int], amount: Int) -> Bool {
   @is_walk(steps) and amount > 0 and amount == @excess(steps)
 }
 
+// It's certain, and no edge can be added at either end that leaves it so.
+pub spec fn Flow.is_longest_certain(self, steps: [Int]) -> Bool {
+  @has_excess(steps) and every edge in 0..@edges.size {
+    not @has_excess([edge] + steps) and not @has_excess(steps + [edge])
+  }
+}
+
+pub spec fn Flow.has_excess(self, steps: [Int]) -> Bool { @is_walk(steps) and @excess(steps) > 0 }
+
 // Whether the route has those steps, one right after another.
 pub spec fn travels(route: [Int], steps: [Int]) -> Bool {
   any at in 0..route.size { has_at(route, steps, at) }

@@ -76,21 +76,43 @@ pub fn Flow.must_travel(self, steps: [Int]) -> Int fails HasLoop | StretchError 
 // The stretches that every explanation contains, and that can't be made longer at either end. Those
 // with the largest amounts come first, and ties are in the order of their edges' indexes.
 pub fn Flow.certain_stretches(self) -> List<Stretch> fails HasLoop {
+  claim never panics
+  claim terminates
   claim succeeds == not @has_loop()
   claim if fails HasLoop(found) { @has_loop_through(found.nodes) }
   claim if succeeds {
-    every stretch in result { @is_certain(stretch.edges, stretch.amount) }
+    every stretch in result {
+      @is_certain(stretch.edges, stretch.amount) and @is_longest_certain(stretch.edges)
+    }
   }
+
+  // None is missed or repeated.
+  claim if succeeds {
+    every steps: List<Int> {
+      not @is_longest_certain(steps) or any stretch in result { stretch.edges == steps }
+    }
+  }
+
+  claim if succeeds { result.all_distinct(stretch => stretch.edges) }
 
   @refuse_loops()
 
   // A stretch that's in every explanation is in this one, so there's no need to look elsewhere.
-  losses = least_losses(@network)
+  losses = least_losses(self)
   var amounts = Map<List<Int>, Int>()
-  for path in @explain().paths {
-    invariant every steps, amount in amounts { @is_certain(steps, amount) }
+  paths = @explain().paths
+  for done, path in paths {
+    invariant @are_longest(amounts),
+      every at in 0..done { @has_longest_within(paths[at].edges, amounts) }
 
+    proof carries_flow(self, paths, done)
     @add_longest_within(path.edges, losses, edit amounts)
+  }
+
+  prove every steps: List<Int> {
+    if @is_longest_certain(steps) { amounts.has(steps) }
+  } by {
+    is_within_some_path(self, paths, steps, amounts)
   }
 
   var stretches = amounts.map((edges, amount) => Stretch { edges, amount })
@@ -102,12 +124,19 @@ pub fn Flow.certain_stretches(self) -> List<Stretch> fails HasLoop {
 // starts there or ends there. With no edge to add, that's all of the node's traffic.
 data LeastLoss { backward: i128, forward: i128 }
 
-fn least_losses(numbered: Network) -> List<LeastLoss> {
+fn least_losses(flow: Flow) -> List<LeastLoss> {
+  claim never panics
+  claim are_least_losses(result, flow.network, flow.edges.size)
+
+  numbered = flow.network
   var losses = List.filled_by(numbered.nodes.size, node => {
     LeastLoss { backward: numbered.traffic(node), forward: numbered.traffic(node) }
   })
 
-  for link in numbered.links {
+  for edge, link in numbered.links {
+    invariant are_least_losses(losses, numbered, edge)
+
+    proof is_within_traffic(flow, edge)
     losses[link.to].backward = min(losses[link.to].backward, numbered.traffic(link.to) - link.total)
     losses[link.from].forward =
       min(losses[link.from].forward, numbered.traffic(link.from) - link.total)
@@ -124,18 +153,28 @@ fn Flow.add_longest_within(
   edit amounts: Map<List<Int>, Int>,
 ) {
   proved require @is_walk(path), every step in path { @edges[step].total > 0 }
-  proved require every steps, amount in amounts { @is_certain(steps, amount) }
-  claim every steps, amount in amounts { @is_certain(steps, amount) }
+  proved require @are_longest(amounts), are_least_losses(losses, @network, @edges.size)
+  claim never panics
+  claim terminates
+  claim @are_longest(amounts), @has_longest_within(path, amounts)
+  claim every steps, _ in old amounts { amounts.has(steps) }
 
   links = @network.links
   var first = 0, staying = i128(links[path[0]].total)
   for last, edge in path {
     invariant 0 <= first < max(last, 1), staying == @excess(path[first..max(last, 1)])
+    invariant staying > 0, first == 0 or @excess(path[first - 1..last]) <= 0
+    invariant @are_longest(amounts), every steps, _ in old amounts { amounts.has(steps) }
+    invariant every end in 1..=last { @has_longest_ending(path, end, amounts) }
 
+    proof is_within_traffic(self, edge)
     if last > 0 { staying -= @network.bypassing(edge) }
     while staying <= 0 {
       invariant 0 <= first <= last, staying == @excess(path[first..=last])
+      invariant first == 0 or @excess(path[first - 1..=last]) <= 0
+      decreases last - first
 
+      proof is_within_traffic(self, path[first])
       proof excess_without_first(self, path[first..=last])
       dropped = links[path[first]]
       staying += @network.traffic(dropped.to) - dropped.total
@@ -144,7 +183,12 @@ fn Flow.add_longest_within(
 
     can_grow =
       staying > losses[links[path[first]].from].backward or staying > losses[links[edge].to].forward
+    proof grows_by_the_least_loss(self, losses, path[first..=last])
+    proof only_the_window_is_longest(self, path, first, last + 1)
+    spec before = amounts
     if not can_grow { amounts[path[first..=last]] = Int(staying) }
+    prove every steps, _ in before { amounts.has(steps) }
+    prove @has_longest_ending(path, last + 1, amounts)
   }
 }
 

@@ -3,7 +3,7 @@
 
 pub module
 
-part meaning, stretches, proofs/exact, proofs/explain, proofs/stretches
+part meaning, stretches, proofs/exact, proofs/explain, proofs/longest, proofs/stretches
 
 import ./core/ledger { Ledger, no_flow_is_stranded }
 import ./core/loops { LoopSearch }

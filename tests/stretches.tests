@@ -114,3 +114,43 @@ test "the certain stretches are just the longest that every explanation contains
   expect Map.of(stretches, each => (copy each.edges, each.amount)) == longest
   expect stretches.map(each => (-each.amount, copy each.edges)).is_sorted()
 }
+
+// The longest walks that something must travel, found by growing each one an edge at a time.
+fn grown_stretches(flow: Flow) -> Map<List<Int>, Int> {
+  edges = flow.edges
+  var waiting = List<List<Int>>(), longest = Map<List<Int>, Int>()
+  for step, edge in edges {
+    if edge.total > 0 { waiting.push([step]) }
+  }
+
+  while waiting.pop() is some(steps) {
+    var can_grow = false
+    for step, edge in edges {
+      if edge.to == model.start_of(edges, steps) and flow.must_travel([step] + steps) > 0 {
+        can_grow = true
+      }
+
+      if edge.from == model.end_of(edges, steps) and flow.must_travel(steps + [step]) > 0 {
+        can_grow = true
+        waiting.push(steps + [step])
+      }
+    }
+
+    if not can_grow { longest[steps] = flow.must_travel(steps) }
+  }
+
+  longest
+}
+
+test "larger flows list just the stretches that can't be grown, in order" (seed: u64) {
+  var rng = random.new(seed)
+  flow = random_flow(edit rng, Shape {
+    nodes: 2 + rng.below(40),
+    paths: rng.below(20),
+    loops: 0,
+    max_weight: [2, 1000, 1_000_000_000_000][rng.below(3)],
+  })
+
+  expected = grown_stretches(flow).map((edges, amount) => (-amount, copy edges)).sorted()
+  expect flow.certain_stretches().map(each => (-each.amount, copy each.edges)) == expected
+}

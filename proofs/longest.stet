@@ -1,0 +1,150 @@
+// Why `certain_stretches` lists just the longest stretches that are certain.
+
+part of unravel
+
+spec fn Flow.are_longest(self, amounts: Map<List<Int>, Int>) -> Bool {
+  every steps, amount in amounts { @is_certain(steps, amount) and @is_longest_certain(steps) }
+}
+
+spec fn Flow.has_longest_ending(self, path: [Int], end: Int, amounts: Map<List<Int>, Int>) -> Bool {
+  end <= path.size and every start in 0..end {
+    not @is_longest_certain(path[start..end]) or amounts.has(path[start..end])
+  }
+}
+
+spec fn Flow.has_longest_within(self, path: [Int], amounts: Map<List<Int>, Int>) -> Bool {
+  every end in 1..=path.size { @has_longest_ending(path, end, amounts) }
+}
+
+// The losses are the least over the first `count` edges.
+spec fn are_least_losses(losses: [LeastLoss], numbered: Network, count: Int) -> Bool {
+  links = numbered.links
+  losses.size == numbered.nodes.size
+    and count <= links.size
+    and (every edge in 0..count {
+      link = links[edge]
+      losses[link.to].backward <= numbered.traffic(link.to) - link.total
+        and losses[link.from].forward <= numbered.traffic(link.from) - link.total
+    })
+    and every node, loss in losses {
+      traffic = numbered.traffic(node)
+      (loss.backward == traffic
+          or any link in links { link.to == node and loss.backward == traffic - link.total })
+        and (loss.forward == traffic
+          or any link in links { link.from == node and loss.forward == traffic - link.total })
+    }
+}
+
+// Making a walk longer never adds to its excess.
+proof fn excess_of_part(flow: Flow, steps: [Int], start: Int, end: Int) {
+  require flow.is_walk(steps), 0 <= start < end <= steps.size
+  decreases steps.size
+  claim flow.is_walk(steps[start..end]), flow.excess(steps[start..end]) >= flow.excess(steps)
+
+  if end < steps.size {
+    is_within_traffic(flow, steps[steps.size - 1])
+    excess_of_part(flow, steps[..steps.size - 1], start, end)
+    prove steps[..steps.size - 1][start..end] == steps[start..end]
+  } else if start > 0 {
+    is_within_traffic(flow, steps[0])
+    excess_without_first(flow, steps)
+    excess_of_part(flow, steps[1..], start - 1, end - 1)
+    prove steps[1..][start - 1..end - 1] == steps[start..end]
+  }
+}
+
+proof fn with_one_more(flow: Flow, steps: [Int], edge: Int) {
+  require flow.is_walk(steps), 0 <= edge < flow.edges.size
+
+  spec links = flow.network.links
+  spec link = links[edge]
+  claim flow.has_excess([edge] + steps)
+    == (link.to == links[steps[0]].from
+      and flow.excess(steps) > flow.network.traffic(link.to) - link.total)
+  claim flow.has_excess(steps + [edge])
+    == (link.from == links[steps[steps.size - 1]].to
+      and flow.excess(steps) > flow.network.traffic(link.from) - link.total)
+
+  prove ([edge] + steps)[1..] == steps, (steps + [edge])[..steps.size] == steps
+  prove flow.is_walk([edge] + steps) == (link.to == links[steps[0]].from)
+  prove flow.is_walk(steps + [edge]) == (link.from == links[steps[steps.size - 1]].to)
+  if flow.is_walk([edge] + steps) { excess_without_first(flow, [edge] + steps) }
+}
+
+proof fn grows_by_the_least_loss(flow: Flow, losses: [LeastLoss], steps: [Int]) {
+  require flow.has_excess(steps), are_least_losses(losses, flow.network, flow.edges.size)
+
+  spec links = flow.network.links
+  spec start = links[steps[0]].from
+  spec end = links[steps[steps.size - 1]].to
+  spec amount = flow.excess(steps)
+  claim amount <= flow.edges[steps[0]].total
+  claim flow.is_longest_certain(steps)
+    == (amount <= losses[start].backward and amount <= losses[end].forward)
+
+  excess_of_part(flow, steps, 0, 1)
+  excess_of_part(flow, steps, steps.size - 1, steps.size)
+  is_within_traffic(flow, steps[0])
+  is_within_traffic(flow, steps[steps.size - 1])
+  if links.find_where(
+    link => link.to == start and amount > flow.network.traffic(start) - link.total
+  ) is some(edge) {
+    with_one_more(flow, steps, edge)
+  } else if links.find_where(
+    link => link.from == end and amount > flow.network.traffic(end) - link.total
+  ) is some(edge) {
+    with_one_more(flow, steps, edge)
+  } else {
+    prove every edge in 0..flow.edges.size {
+      not flow.has_excess([edge] + steps) and not flow.has_excess(steps + [edge])
+    } by {
+      with_one_more(flow, steps, edge)
+    }
+  }
+}
+
+// A stretch that starts before the window isn't certain, and one that starts inside it can grow.
+proof fn only_the_window_is_longest(flow: Flow, path: [Int], first: Int, end: Int) {
+  require flow.is_walk(path), 0 <= first < end <= path.size, flow.excess(path[first..end]) > 0
+  require first == 0 or flow.excess(path[first - 1..end]) <= 0
+  claim flow.is_walk(path[first..end])
+  claim every start in 0..end {
+    start == first or not flow.is_longest_certain(path[start..end])
+  } by {
+    if start < first {
+      excess_of_part(flow, path, start, end)
+      excess_of_part(flow, path[start..end], first - 1 - start, end - start)
+      prove path[start..end][first - 1 - start..end - start] == path[first - 1..end]
+    } else if start > first {
+      excess_of_part(flow, path, first, end)
+      excess_of_part(flow, path[first..end], start - 1 - first, end - first)
+      prove path[first..end][start - 1 - first..end - first] == [path[start - 1]] + path[start..end]
+    }
+  }
+}
+
+proof fn carries_flow(flow: Flow, paths: [Route], at: Int) {
+  require flow.is_explained_by(paths, []), 0 <= at < paths.size
+  claim every step in paths[at].edges { flow.edges[step].total > 0 }
+}
+
+proof fn is_within_some_path(
+  flow: Flow,
+  paths: [Route],
+  steps: [Int],
+  amounts: Map<List<Int>, Int>,
+) {
+  require flow.is_explained_by(paths, []), flow.is_longest_certain(steps)
+  require every path in paths { flow.has_longest_within(path.edges, amounts) }
+  claim amounts.has(steps)
+
+  excess_is_sent(flow, paths, steps)
+  if paths.first_where(path => travels(path.edges, steps)) is some(path) {
+    prove every at in 0..path.edges.size {
+      if has_at(path.edges, steps, at) { amounts.has(steps) }
+    } by {
+      prove path.edges[at..at + steps.size] == steps
+      prove flow.has_longest_ending(path.edges, at + steps.size, amounts)
+    }
+  }
+}
