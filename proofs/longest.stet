@@ -148,3 +148,62 @@ proof fn is_within_some_path(
     }
   }
 }
+
+// A walk that something must travel has flow on every edge, so it can't go on for ever.
+proof fn certain_walk_is_short(flow: Flow, steps: [Int]) {
+  require not flow.has_loop(), flow.has_excess(steps)
+  claim steps.size <= flow.edges.size
+
+  loop_is_known(flow)
+  prove every at, step in steps { flow.edges[step].total > 0 } by {
+    excess_of_part(flow, steps, at, at + 1)
+  }
+
+  only_descends(flow.network.links, flow.edges.map(edge => edge.total), flow.ranks, steps)
+}
+
+// The steps are at position `at` of a walk that has grown from them.
+internal proof fn grows_to_a_longest(flow: Flow, steps: [Int], grown: [Int], at: Int) {
+  require not flow.has_loop(), flow.has_excess(grown), steps.size > 0, has_at(grown, steps, at)
+  decreases flow.edges.size - grown.size
+  claim any longest: List<Int> { flow.is_longest_certain(longest) and travels(longest, steps) }
+
+  spec edges = range_list(0, flow.edges.size)
+  certain_walk_is_short(flow, grown)
+  if edges.find_where(edge => flow.has_excess([edge] + grown)) is some(edge) {
+    certain_walk_is_short(flow, [edge] + grown)
+    grows_to_a_longest(flow, steps, [edge] + grown, at + 1)
+  } else if edges.find_where(edge => flow.has_excess(grown + [edge])) is some(edge) {
+    certain_walk_is_short(flow, grown + [edge])
+    grows_to_a_longest(flow, steps, grown + [edge], at)
+  } else {
+    prove every edge in 0..flow.edges.size {
+      edges[edge] == edge
+        and not flow.has_excess([edge] + grown)
+        and not flow.has_excess(grown + [edge])
+    }
+
+    prove flow.is_longest_certain(grown) and travels(grown, steps)
+  }
+}
+
+internal proof fn longer_has_no_excess(flow: Flow, steps: [Int], longer: [Int]) {
+  require flow.is_longest_certain(steps),
+    flow.is_walk(longer),
+    longer.size > steps.size,
+    travels(longer, steps)
+  claim flow.excess(longer) <= 0
+
+  prove every at in 0..longer.size {
+    if has_at(longer, steps, at) { flow.excess(longer) <= 0 }
+  } by {
+    spec end = at + steps.size
+    if at > 0 {
+      excess_of_part(flow, longer, at - 1, end)
+      prove longer[at - 1..end] == [longer[at - 1]] + steps
+    } else {
+      excess_of_part(flow, longer, at, end + 1)
+      prove longer[at..end + 1] == steps + [longer[end]]
+    }
+  }
+}
