@@ -107,6 +107,15 @@ pub spec fn Flow.passes(self, steps: [Int], nodes: [Text]) -> Bool {
   }
 }
 
+// Whether there's just one edge that leads directly from one node to the other.
+pub spec fn Flow.has_one_edge(self, from: Text, to: Text) -> Bool {
+  any index, edge in @edges {
+    edge.from == from
+      and edge.to == to
+      and every other, each in @edges { other == index or each.from != from or each.to != to }
+  }
+}
+
 pub spec fn Flow.has_loop_through(self, nodes: [Text]) -> Bool {
   any steps: List<Int> { @circulates(steps) and @passes(steps, nodes) }
 }

@@ -26,10 +26,19 @@ pub type StretchError =
 
 // The edges that lead through two or more named nodes in turn.
 pub fn Flow.edges_along(self, nodes: [Text]) -> List<Int> fails StretchError {
+  claim never panics
+  claim terminates
+  claim succeeds
+    == (nodes.size >= 2 and every at in 1..nodes.size { @has_one_edge(nodes[at - 1], nodes[at]) })
+  claim if succeeds { @passes(result, nodes) }
+
   if nodes.size < 2 { fail :too_short }
 
   var steps = List<Int>()
   for at in 1..nodes.size {
+    invariant @passes(steps, nodes[..at]),
+      every done in 1..at { @has_one_edge(nodes[done - 1], nodes[done]) }
+
     match @network.edges_between(nodes[at - 1], nodes[at]) {
       [] => fail :no_edge_between(nodes[at - 1], nodes[at])
       [only] => steps.push(only)

@@ -12,7 +12,7 @@ import ./core/sparing {
   is_other_exit, is_whole_path, sparing_path, sparing_path_spares, staying, unavoidable,
 }
 import ./core/surplus { is_peeled, moves_surplus, starts_with_its_surplus, surplus_at }
-import ./core/walks { is_open_walk, is_ranked, only_descends }
+import ./core/walks { are_joined, is_open_walk, is_ranked, only_descends }
 import ./core/widest { WidestSearch, outlasts_a_path }
 
 // How much went directly from one node to another. Everything else refers to an edge by its index

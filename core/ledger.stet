@@ -208,5 +208,15 @@ fn is_simple_walk(flow: Flow, steps: [Int]) -> Bool {
     if links[steps[at - 1]].to != links[steps[at]].from { return false }
   }
 
-  Set.of(steps.map(step => links[step].from)).size == steps.size
+  starts = steps.map(step => links[step].from)
+
+  // Two edges start at the same number just when they start at the same name.
+  prove every at in 0..steps.size {
+    every earlier in 0..at {
+      (starts[earlier] == starts[at])
+        == (flow.edges[steps[earlier]].from == flow.edges[steps[at]].from)
+    }
+  }
+
+  Set.of(starts).size == steps.size
 }

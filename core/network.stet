@@ -17,7 +17,7 @@ pub type Network {
 }
   claim every link in @links { link.from < @nodes.size and link.to < @nodes.size }
   claim @exits.size == @nodes.size, are_exits_of(@exits, @links)
-  claim @numbers.size == @nodes.size
+  claim @numbers.keys() == @nodes.map(node => node.name)
 
 // Numbers the nodes in the order in which the edges first name them.
 pub fn Network.new(edges: [Edge], sources: [Text], sinks: [Text]) -> Network {
@@ -61,6 +61,12 @@ pub fn Network.new(edges: [Edge], sources: [Text], sinks: [Text]) -> Network {
 
 // The edges that lead directly from one named node to another.
 pub fn Network.edges_between(self, from: Str, to: Str) -> List<Int> {
+  claim never panics
+  claim result.all_distinct(edge => edge), every edge in result { 0 <= edge < @links.size }
+  claim every edge, link in @links {
+    result.has(edge) == (@nodes[link.from].name == from and @nodes[link.to].name == to)
+  }
+
   start = @numbers.position(from) else return []
   end = @numbers.position(to) else return []
   @exits[start].filter(edge => @links[edge].to == end)
@@ -124,9 +130,10 @@ pub spec fn stand_for(links: [Link], edges: [Edge], names: [Text]) -> Bool {
   }
 }
 
-// Each node's list has all the edges that leave it, and no others.
+// Each node's list has all the edges that leave it, each once, and no others.
 pub spec fn are_exits_of(exits: [List<Int>], links: [Link]) -> Bool {
   (every node, edges in exits {
-    every edge in edges { 0 <= edge < links.size and links[edge].from == node }
+    edges.all_distinct(edge => edge)
+      and every edge in edges { 0 <= edge < links.size and links[edge].from == node }
   }) and every edge, link in links { link.from < exits.size and exits[link.from].has(edge) }
 }

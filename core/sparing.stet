@@ -7,7 +7,8 @@
 import ./network { Link }
 import ./surplus { ends_there, is_peeled, moves_surplus, starts_there, surplus_at }
 import ./walks {
-  extended, has_no_entry, has_no_exit, is_open_walk, is_ranked, never_returns, only_descends,
+  are_joined, extended, has_no_entry, has_no_exit, is_open_walk, is_ranked, never_returns,
+  only_descends,
 }
 
 // Whether the two are different edges that leave the same node.
@@ -231,12 +232,7 @@ pub proof fn sparing_path_spares(
   ranks: [Int],
   steps: [Int],
 ) {
-  require can_go_on(links, before, ranks), steps.size > 0
-  require every at in 1..steps.size {
-    0 <= steps[at - 1] < links.size
-      and 0 <= steps[at] < links.size
-      and links[steps[at - 1]].to == links[steps[at]].from
-  }
+  require can_go_on(links, before, ranks), steps.size > 0, are_joined(links, steps)
 
   spec path = sparing_path(links, before, ranks, steps)
 

@@ -46,6 +46,7 @@ spec fn sparing_paths(flow: Flow, left: [Int], steps: [Int]) -> [Route] {
 
   path = sparing_path(links, left, flow.ranks, steps)
   after = without_one(flow, left, path)
+  proof joins_by_number(flow, steps)  // Without this, the search takes half a minute.
   proof sparing_path_spares(links, left, after, flow.ranks, steps)
   proof whole_path_is_path(flow, left, path)
   proof has_what_it_travels(path, steps)
@@ -71,6 +72,11 @@ proof fn whole_path_is_path(flow: Flow, left: [Int], path: [Int]) {
 
   prove flow.is_simple_walk(path)
   prove every step in path { links[step].from != links[path[path.size - 1]].to }
+}
+
+proof fn joins_by_number(flow: Flow, steps: [Int]) {
+  require flow.is_walk(steps)
+  claim are_joined(flow.network.links, steps)
 }
 
 proof fn has_what_it_travels(path: [Int], steps: [Int]) {
