@@ -145,7 +145,6 @@ fn least_losses(flow: Flow) -> List<LeastLoss> {
   for edge, link in numbered.links {
     invariant are_least_losses(losses, numbered, edge)
 
-    proof is_within_traffic(flow, edge)
     losses[link.to].backward = min(losses[link.to].backward, numbered.traffic(link.to) - link.total)
     losses[link.from].forward =
       min(losses[link.from].forward, numbered.traffic(link.from) - link.total)
@@ -194,9 +193,7 @@ fn Flow.add_longest_within(
       staying > losses[links[path[first]].from].backward or staying > losses[links[edge].to].forward
     proof grows_by_the_least_loss(self, losses, path[first..=last])
     proof only_the_window_is_longest(self, path, first, last + 1)
-    spec before = amounts
     if not can_grow { amounts[path[first..=last]] = Int(staying) }
-    prove every steps, _ in before { amounts.has(steps) }
     prove @has_longest_ending(path, last + 1, amounts)
   }
 }

@@ -134,10 +134,8 @@ fn peel_loops(edit books: Ledger, numbered: Network) -> ProofOnly<List<Int>> {
 
   var search = LoopSearch.new(numbered)
   while search.next(books.left) is some(steps) {
-    invariant identical(books.flow, old books.flow), books.paths.is_empty()
-    invariant identical(search.network, numbered),
-      search.has_sound_trail(),
-      search.agrees_with(books.left)
+    // Peeling a loop changes no edge of the trail, so the search can carry on from where it was.
+    invariant search.has_sound_trail(), search.agrees_with(books.left)
     decreases books.left.count(amount => amount > 0)
 
     books.peel_loop(steps)

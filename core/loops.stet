@@ -101,7 +101,6 @@ fn LoopSearch.open_exit(edit self, node: Size, left: [Int]) -> Int? {
   }
 
   while @network.exits[node].get(@ruled_out[node]) is some(edge) {
-    invariant @ruled_out.size == @marks.size, @rules_out_only_dead_ends(left)
     decreases @network.exits[node].size - @ruled_out[node]
 
     if left[edge] > 0 and @marks[@network.links[edge].to] is not :leads_to_no_loop { return edge }

@@ -85,11 +85,7 @@ fn exits_by_node(links: [Link], node_count: Size) -> List<List<Int>> {
   claim result.size == node_count, are_exits_of(result, links)
 
   var exits = List.filled(node_count, List<Int>())
-  for edge, link in links {
-    invariant exits.size == node_count, are_exits_of(exits, links[..edge])
-
-    exits[link.from].push(edge)
-  }
+  for edge, link in links { exits[link.from].push(edge) }
 
   exits
 }

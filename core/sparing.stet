@@ -136,7 +136,6 @@ proof fn starts_at_a_source(links: [Link], left: [Int], ranks: [Int], steps: [In
 
   only_descends(links, left, ranks, steps)
   only_descends(links, left, ranks, path)
-  prove every step in steps { ranks[links[step].from] <= ranks[links[path[0]].from] }
   starts_there(links, left, path[0])
 }
 
@@ -186,7 +185,6 @@ proof fn bypassing_after(links: [Link], before: [Int], after: [Int], path: [Int]
 
   moves_surplus(links, before, after, path, 1, node)
   if path.find_where(edge => is_other_exit(links, edge, step)) is some(at) {
-    prove every other, edge in path { other == at or links[edge].from != node }
     sum_differs_at(
       range_list(0, links.size),
       path[at],
@@ -220,7 +218,6 @@ proof fn staying_after(
   if count > 1 {
     staying_after(links, before, after, path, steps, count - 1)
     bypassing_after(links, before, after, path, steps[count - 1])
-    prove steps[..count][..count - 1] == steps[..count - 1]
   }
 }
 

@@ -111,11 +111,7 @@ pub proof fn sum_falls(count: Int, at: Int, after: fn(Int) -> Int, before: fn(In
     every each in 0..count { after(each) <= before(each) }
   claim range_list(0, count).sum(after) < range_list(0, count).sum(before)
 
-  if at < count - 1 {
-    sum_falls(count - 1, at, after, before)
-  } else {
-    sum_le(range_list(0, at), after, before)
-  }
+  if at < count - 1 { sum_falls(count - 1, at, after, before) }
 }
 
 // What enters a node that has no way out ends there.

@@ -191,7 +191,6 @@ fn lower_top(edit heap: Heap<Choice>, lowered: Choice) {
   claim never panics
   claim is_lowered(old heap, heap, lowered.bound), all_bounds(heap) < all_bounds(old heap)
 
-  proof heap_root_is_minimum(heap.items(), is_better)
   if lowered.bound == 0 { heap.pop(is_better) } else { heap.replace_first(lowered, is_better) }
 }
 

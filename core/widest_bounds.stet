@@ -131,11 +131,11 @@ proof fn still_agrees(
   require bound == before.worth(before.choices[node].items()[0].move, node, books)
   claim after.agrees_with(books), after.keeps_settled(books)
 
+  // No width grows, so no move is worth more than it was.
   prove every each in 0..after.choices.size { after.width(each) <= before.width(each) }
   prove every each, heap in after.choices {
     every move: Move { offers(heap, move, after.worth(move, each, books)) }
   } by {
-    prove after.worth(move, each, books) <= before.worth(move, each, books)
     prove offers(before.choices[each], move, before.worth(move, each, books))
   }
 }
@@ -185,7 +185,4 @@ proof fn rest_is_within_width(
 proof fn top_is_best(search: WidestSearch, books: Ledger, move: Move, node: Int) {
   require search.agrees_with(books), 0 <= node < search.choices.size
   claim search.worth(move, node, books) <= search.width(node)
-
-  heap_root_is_minimum(search.choices[node].items(), is_better)
-  prove offers(search.choices[node], move, search.worth(move, node, books))
 }

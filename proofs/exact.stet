@@ -70,7 +70,6 @@ proof fn whole_path_is_path(flow: Flow, left: [Int], path: [Int]) {
     every earlier in 0..at { links[path[earlier]].from != links[path[at]].from }
   }
 
-  prove flow.is_simple_walk(path)
   prove every step in path { links[step].from != links[path[path.size - 1]].to }
 }
 
@@ -118,7 +117,6 @@ internal proof fn excess_is_enough(flow: Flow, steps: [Int]) {
       and sent_along(found.paths, steps) == max(flow.excess(steps), 0)
   }
 
-  loop_is_known(flow)
   starts_with_its_surplus(flow)
   staying_is_excess(flow, steps)
   spec found = Paths {
@@ -126,6 +124,4 @@ internal proof fn excess_is_enough(flow: Flow, steps: [Int]) {
   }
 
   excess_is_sent(flow, found.paths, steps)
-  prove flow.is_explained_by(found.paths, [])
-    and sent_along(found.paths, steps) == max(flow.excess(steps), 0)
 }

@@ -42,14 +42,10 @@ proof fn excess_of_part(flow: Flow, steps: [Int], start: Int, end: Int) {
   claim flow.is_walk(steps[start..end]), flow.excess(steps[start..end]) >= flow.excess(steps)
 
   if end < steps.size {
-    is_within_traffic(flow, steps[steps.size - 1])
     excess_of_part(flow, steps[..steps.size - 1], start, end)
-    prove steps[..steps.size - 1][start..end] == steps[start..end]
   } else if start > 0 {
-    is_within_traffic(flow, steps[0])
     excess_without_first(flow, steps)
     excess_of_part(flow, steps[1..], start - 1, end - 1)
-    prove steps[1..][start - 1..end - 1] == steps[start..end]
   }
 }
 
@@ -112,11 +108,9 @@ proof fn only_the_window_is_longest(flow: Flow, path: [Int], first: Int, end: In
     start == first or not flow.is_longest_certain(path[start..end])
   } by {
     if start < first {
-      excess_of_part(flow, path, start, end)
       excess_of_part(flow, path[start..end], first - 1 - start, end - start)
       prove path[start..end][first - 1 - start..end - start] == path[first - 1..end]
     } else if start > first {
-      excess_of_part(flow, path, first, end)
       excess_of_part(flow, path[first..end], start - 1 - first, end - first)
       prove path[first..end][start - 1 - first..end - first] == [path[start - 1]] + path[start..end]
     }
@@ -171,10 +165,8 @@ internal proof fn grows_to_a_longest(flow: Flow, steps: [Int], grown: [Int], at:
   spec edges = range_list(0, flow.edges.size)
   certain_walk_is_short(flow, grown)
   if edges.find_where(edge => flow.has_excess([edge] + grown)) is some(edge) {
-    certain_walk_is_short(flow, [edge] + grown)
     grows_to_a_longest(flow, steps, [edge] + grown, at + 1)
   } else if edges.find_where(edge => flow.has_excess(grown + [edge])) is some(edge) {
-    certain_walk_is_short(flow, grown + [edge])
     grows_to_a_longest(flow, steps, grown + [edge], at)
   } else {
     prove every edge in 0..flow.edges.size {
@@ -182,8 +174,6 @@ internal proof fn grows_to_a_longest(flow: Flow, steps: [Int], grown: [Int], at:
         and not flow.has_excess([edge] + grown)
         and not flow.has_excess(grown + [edge])
     }
-
-    prove flow.is_longest_certain(grown) and travels(grown, steps)
   }
 }
 
