@@ -92,6 +92,7 @@ pub spec fn Flow.is_loop(self, steps: [Int]) -> Bool {
   @is_simple_walk(steps) and @edges[steps[steps.size - 1]].to == @edges[steps[0]].from
 }
 
+// A loop whose edges all carry flow.
 pub spec fn Flow.circulates(self, steps: [Int]) -> Bool {
   @is_loop(steps) and every step in steps { @edges[step].total > 0 }
 }

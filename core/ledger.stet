@@ -1,6 +1,6 @@
 // Keeps the books while a flow is taken apart. The searches only propose routes. The ledger checks
-// each one, decides its weight and subtracts it, so a slip in a search can cause a panic, but never
-// an answer that doesn't add up.
+// each one, decides its weight and subtracts it. The searches are proved to pass those checks,
+// which stay so that a build made without its proofs would panic, and not give a wrong sum.
 
 part route_count
 
