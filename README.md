@@ -51,21 +51,23 @@ On a layered network, `explain` takes about 0.6 s for 100,000 edges and 11 s for
 
 ## How sure you can be
 
-**Proved,** for every input (meaning.stet defines the terms):
-- `Flow.new` accepts exactly the totals that balance, given that none is negative and no node is both a source and a sink. It keeps them unchanged. Otherwise its report names all the nodes that don't balance and no others, each with its true gap.
-- If `explain` returns, its paths and loops add up to exactly each edge's total, and there are no more of them than edges that carry flow. This rests on the checks below.
-- No list of paths that adds up to the totals sends less along a stretch than `must_travel` says.
-- Every such list sends at least the stated amount, which is above 0, along each stretch from `certain_stretches`.
+**Proved,** for every input (meaning.stet defines the terms, and proved.stet has the laws about every explanation):
+- `Flow.new`, `explain`, `must_travel`, `certain_stretches` and `edges_along` always end, and never panic.
+- `Flow.new` accepts exactly the totals that balance, have none that's negative, and have no node that's both a source and a sink. It keeps them unchanged. Otherwise it names the first negative total, or else the first source that's also a sink, or else all the nodes that don't balance and no others, each once and with its true gap.
+- The paths and loops from `explain` add up to exactly each edge's total, and there are no more of them than edges that carry flow. Each path leads from a source to a sink, each loop closes, neither passes a node twice, and each carries something.
+- All the loops are taken out, so the paths make none between them. Each path is the widest that the loops and the earlier paths leave room for.
+- `must_travel` and `certain_stretches` fail with `HasLoop` just when some loop has flow on all its edges, and they name the nodes of such a loop. Otherwise `certain_stretches` always answers, and `must_travel` does for any edges that join.
+- `must_travel` is exact. No explanation sends less along the stretch, and some explanation sends just that much.
+- Every explanation contains each stretch from `certain_stretches`, and its amount is what `must_travel` says. None is repeated or could be longer, and whatever every explanation contains is in the list, or is part of a stretch that is.
+- `edges_along` succeeds just when it's given two or more nodes with exactly one edge from each to the next, and returns those edges. For edges that join, `nodes_along` gives the nodes that they pass.
 
-**Checked on every call** of `explain` and `certain_stretches`, so that a bug in a search would panic and not give a wrong sum:
-- Each path leads from a source to a sink, each loop closes, neither visits a node twice, and each carries something.
-- No flow is left over at the end.
+**Where the proofs stop.** They take the claims of Stet's standard library as given, and suppose that memory doesn't run out. They say nothing of how long a call takes. `nodes_along` panics if it's given an index that isn't an edge's. `stet add` counts the panics, guards and loops in the code without using these proofs, so it still lists some.
 
-**Only tested,** on examples, and on small random flows against a model that tries every path and every explanation:
-- The searches end, and pass those checks.
-- All the loops are found, which is also what decides `HasLoop`, and each path is the widest that's left.
-- `must_travel` is exact: some explanation sends no more than it says.
-- `certain_stretches` misses none, repeats none, and has none that could be longer.
-- `nodes_along`, `edges_along`, the order of the results and the wording of failures.
+**Checked on every call** of `explain` and `certain_stretches`, as well as proved: each route is a real path or loop, and no flow is left over.
 
-test/large.stet also runs flows of up to a million edges.
+**Only tested:**
+- Which loops are taken out, and which of equally wide paths comes first. Every route of random flows of up to 41 nodes is compared with a plain search.
+- The order of the certain stretches, on random flows of that size, and the order of the gaps, on examples.
+- Which `StretchError` is given and what it names, and the wording of every failure.
+
+The tests also compare small random flows with a model that tries every path and every explanation, and test/large.stet runs flows of up to a million edges.
