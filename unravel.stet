@@ -5,6 +5,7 @@ pub module
 
 part meaning, stretches, proofs/exact, proofs/explain, proofs/longest, proofs/stretches
 
+import cost
 import ./core/ledger { Ledger, no_flow_is_stranded }
 import ./core/loops { LoopSearch }
 import ./core/network { Network, Node }
