@@ -45,9 +45,9 @@ pub fn Flow.edges_along(self, nodes: [Text]) -> List<Int> fails StretchError {
       <= 10 + 20 * nodes[..at].sum(name => name.size + 1) - 10 * (nodes[at - 1].size + 1)
 
     match @network.edges_between(nodes[at - 1], nodes[at]) {
-      [] => fail :no_edge_between(nodes[at - 1], nodes[at])
-      [only] => steps.push(only)
-      else => fail :several_edges_between(nodes[at - 1], nodes[at])
+      none => fail :no_edge_between(nodes[at - 1], nodes[at])
+      some(:only(edge)) => steps.push(edge)
+      some(:several) => fail :several_edges_between(nodes[at - 1], nodes[at])
     }
   }
 

@@ -1,11 +1,15 @@
 // The caller's edges with their nodes numbered from 0, which is the form that the searches work on.
 
+import cost
 import ../unravel { Edge, Role }
 
 // An Edge between numbered nodes. It has the same index as the Edge that it stands for.
 pub data Link { from: Size, to: Size, total: Int }
 
 pub data Node { name: Text, role: Role, inflow: i128, outflow: i128 }
+
+// Which edge leads directly from one node to another.
+pub type Direct = only(Int) | several
 
 pub type Network {
   pub readonly nodes: List<Node>,
@@ -14,10 +18,14 @@ pub type Network {
   pub readonly exits: List<List<Int>>,
   // A node's number is the position of its name.
   numbers: Map<Text, ()>,
+  // It has each pair of nodes that an edge joins. A hub has too many exits to search on each
+  // lookup.
+  direct: Map<(Size, Size), Direct>,
 }
   claim every link in @links { link.from < @nodes.size and link.to < @nodes.size }
   claim @exits.size == @nodes.size, are_exits_of(@exits, @links)
   claim @numbers.keys() == @nodes.map(node => node.name)
+  claim is_index_of(@direct, @links)
 
 // Numbers the nodes in the order in which the edges first name them.
 pub fn Network.new(edges: [Edge], sources: [Text], sinks: [Text]) -> Network {
@@ -56,20 +64,29 @@ pub fn Network.new(edges: [Edge], sources: [Text], sinks: [Text]) -> Network {
     Node { name, role, inflow: inflows[node], outflow: outflows[node] }
   })
 
-  Network { nodes, links, exits: exits_by_node(links, names.size), numbers }
+  Network {
+    nodes,
+    links,
+    exits: exits_by_node(links, names.size),
+    numbers,
+    direct: index_by_ends(links),
+  }
 }
 
-// The edges that lead directly from one named node to another.
-pub fn Network.edges_between(self, from: Str, to: Str) -> List<Int> {
+// Which edge leads directly from one named node to another, or none if no edge does.
+pub fn Network.edges_between(self, from: Str, to: Str) -> Direct? {
   claim never panics
-  claim result.all_distinct(edge => edge), every edge in result { 0 <= edge < @links.size }
-  claim every edge, link in @links {
-    result.has(edge) == (@nodes[link.from].name == from and @nodes[link.to].name == to)
+  claim cost.steps() <= 10 + from.size + to.size
+  claim match result {
+    none => every edge in 0..@links.size { not @joins(edge, from, to) }
+    some(:only(edge)) => @joins(edge, from, to)
+      and every other in 0..@links.size { other == edge or not @joins(other, from, to) }
+    some(:several) => any edge in 0..@links.size {
+      @joins(edge, from, to) and any other in 0..edge { @joins(other, from, to) }
+    }
   }
 
-  start = @numbers.position(from) else return []
-  end = @numbers.position(to) else return []
-  @exits[start].filter(edge => @links[edge].to == end)
+  @direct.get((try @numbers.position(from), try @numbers.position(to)))
 }
 
 // How much visits a node, counting what starts or ends there.
@@ -88,6 +105,20 @@ fn exits_by_node(links: [Link], node_count: Size) -> List<List<Int>> {
   for edge, link in links { exits[link.from].push(edge) }
 
   exits
+}
+
+fn index_by_ends(links: [Link]) -> Map<(Size, Size), Direct> {
+  claim is_index_of(result, links)
+
+  var direct = Map<(Size, Size), Direct>()
+  for edge, link in links {
+    invariant is_index_of(direct, links[..edge])
+
+    ends = (link.from, link.to)
+    direct[ends] = if direct.has(ends) { :several } else { :only(edge) }
+  }
+
+  direct
 }
 
 fn number_nodes(edges: [Edge]) -> (Map<Text, ()>, List<Link>) {
@@ -132,4 +163,28 @@ pub spec fn are_exits_of(exits: [List<Int>], links: [Link]) -> Bool {
     edges.all_distinct(edge => edge)
       and every edge in edges { 0 <= edge < links.size and links[edge].from == node }
   }) and every edge, link in links { link.from < exits.size and exits[link.from].has(edge) }
+}
+
+pub spec fn Network.joins(self, edge: Int, from: Str, to: Str) -> Bool {
+  link = @links.get(edge) else return false
+  @nodes[link.from].name == from and @nodes[link.to].name == to
+}
+
+spec fn has_ends(links: [Link], edge: Int, ends: (Size, Size)) -> Bool {
+  0 <= edge < links.size and links[edge].from == ends.0 and links[edge].to == ends.1
+}
+
+// Each pair of nodes that's joined has its one edge, or is marked as having several.
+spec fn is_index_of(direct: Map<(Size, Size), Direct>, links: [Link]) -> Bool {
+  (every edge, link in links {
+    direct.get((link.from, link.to)) is some(found) and (found is :several or found == :only(edge))
+  })
+    and every ends, found in direct {
+      match found {
+        :only(edge) => has_ends(links, edge, ends)
+        :several => any edge in 0..links.size {
+          has_ends(links, edge, ends) and any other in 0..edge { has_ends(links, other, ends) }
+        }
+      }
+    }
 }
