@@ -1,6 +1,7 @@
 // How much work the calls take. A test measures CPU time by counting steps, so these limits mean
 // the same on every machine. Work that grows with the square of a flow's size goes far over them.
 
+import random
 import tasks { Limits }
 import unravel { Edge, Flow }
 
@@ -13,4 +14,43 @@ test "every customer of a busy hub can be looked up by name" {
   flow = Flow.new(customers.map(name => link("hub", name, 1)), ["hub"], customers)
   found = tasks.isolated(quickly, () => customers.flat_map(name => flow.edges_along(["hub", name])))
   expect found == List.filled_by(customers.size, at => at)
+}
+
+// The sections of a journey from "s" to "t", which all of the travelers make.
+type Journey { edges: List<Edge> = [], reached: Text = "s", rng: random.Rng }
+
+const travelers = 1_000_000_000
+
+// Adds stages one after another. In each, the travelers split unevenly among that many lanes.
+fn Journey.add_stages(edit self, stages: Int, lanes: Int) {
+  for _ in 0..stages {
+    next = "{@edges.size}"
+    cuts = [0] + List.filled_by(lanes - 1, _ => @rng.below(travelers)).sorted() + [travelers]
+    for lane in 0..lanes {
+      @edges.push(link(@reached, next, cuts[lane + 1] - cuts[lane]))
+    }
+
+    @reached = next
+  }
+}
+
+fn Journey.flow(self) -> Flow {
+  Flow.new(@edges + [link(@reached, "t", travelers)], ["s"], ["t"])
+}
+
+test "the stretches of a hub with wide ways in and narrow ways out are found quickly" {
+  var journey = Journey { rng: random.new(1) }
+  journey.add_stages(1, lanes: 1000)
+  journey.add_stages(1, lanes: 10_000)
+  flow = journey.flow()
+  expect tasks.isolated(quickly, () => flow.certain_stretches().size) == 11_000
+}
+
+test "a few short stretches are found quickly, though an explanation has many long paths" {
+  var journey = Journey { rng: random.new(1) }
+  journey.add_stages(1, lanes: 2000)
+  journey.add_stages(2000, lanes: 2)
+  flow = journey.flow()
+  stretches = tasks.isolated(quickly, () => flow.certain_stretches())
+  expect Set.of(stretches.flat_map(stretch => copy stretch.edges)).size == flow.edges.size
 }
