@@ -54,3 +54,36 @@ test "a few short stretches are found quickly, though an explanation has many lo
   stretches = tasks.isolated(quickly, () => flow.certain_stretches())
   expect Set.of(stretches.flat_map(stretch => copy stretch.edges)).size == flow.edges.size
 }
+
+// Adds a line of stops. At each, a few more get on from "s", and as many get off for "t".
+fn Journey.add_stops(edit self, stops: Int) {
+  for _ in 0..stops {
+    @add_stages(1, lanes: 1)
+    changing = 1 + @rng.below(travelers / 10)
+    @edges.extend([link("s", @reached, changing), link(@reached, "t", changing)])
+  }
+}
+
+type Section = trunk | forks | hubs | wide_lanes | narrow_lanes | stops
+
+fn Journey.add(edit self, section: Section) {
+  match section {
+    :trunk => @add_stages(500, lanes: 1)
+    :forks => @add_stages(500, lanes: 2)
+    :hubs => @add_stages(30, lanes: 30)
+    :wide_lanes => @add_stages(1, lanes: 300)
+    :narrow_lanes => @add_stages(1, lanes: 1500)
+    :stops => @add_stops(500)
+  }
+}
+
+test "the work of listing stretches is in proportion to the flow's size plus the answer's" {
+  var journey = Journey { rng: random.new(1) }
+  for _ in 0..3 { journey.add(each(Section.all)) }
+  flow = journey.flow()
+
+  stretches = flow.certain_stretches()
+  size = flow.edges.size + stretches.sum(stretch => stretch.edges.size)
+  expect tasks.isolated(Limits { cpu: :total(2us * size) }, () => flow.certain_stretches())
+    == stretches
+}
