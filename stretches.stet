@@ -111,22 +111,22 @@ pub fn Flow.certain_stretches(self) -> List<Stretch> fails HasLoop {
 
   @refuse_loops()
 
-  // A stretch that's in every explanation is in this one, so there's no need to look elsewhere.
-  losses = least_losses(self)
+  widest = widest_ways(@network)
   var amounts = Map<List<Int>, Int>()
-  paths = @explain().paths
-  for done, path in paths {
+  for head in 0..@edges.size {
     invariant @are_longest(amounts),
-      every at in 0..done { @has_longest_within(paths[at].edges, amounts) }
+      every steps: List<Int> {
+        not @is_longest_certain(steps) or @head_for(steps, widest) >= head or amounts.has(steps)
+      }
 
-    proof carries_flow(self, paths, done)
-    @add_longest_within(path.edges, losses, edit amounts)
-  }
-
-  prove every steps: List<Int> {
-    if @is_longest_certain(steps) { amounts.has(steps) }
-  } by {
-    is_within_some_path(self, paths, steps, amounts)
+    if not @starts_a_strand(head, widest) { continue }
+    line = @line_from(head, widest)
+    @add_longest_within(line, widest, edit amounts)
+    prove every steps: List<Int> {
+      if @is_longest_certain(steps) and travels(line, steps) { amounts.has(steps) }
+    } by {
+      is_listed_if_within(self, line, steps, amounts)
+    }
   }
 
   var stretches = amounts.map((edges, amount) => Stretch { edges, amount })
@@ -134,39 +134,10 @@ pub fn Flow.certain_stretches(self) -> List<Stretch> fails HasLoop {
   stretches
 }
 
-// The least that a stretch's amount falls by if it's made one edge longer at a node, whether it
-// starts there or ends there. With no edge to add, that's all of the node's traffic.
-data LeastLoss { backward: i128, forward: i128 }
-
-fn least_losses(flow: Flow) -> List<LeastLoss> {
-  claim never panics
-  claim are_least_losses(result, flow.network, flow.edges.size)
-
-  numbered = flow.network
-  var losses = List.filled_by(numbered.nodes.size, node => {
-    LeastLoss { backward: numbered.traffic(node), forward: numbered.traffic(node) }
-  })
-
-  for edge, link in numbered.links {
-    invariant are_least_losses(losses, numbered, edge)
-
-    losses[link.to].backward = min(losses[link.to].backward, numbered.traffic(link.to) - link.total)
-    losses[link.from].forward =
-      min(losses[link.from].forward, numbered.traffic(link.from) - link.total)
-  }
-
-  losses
-}
-
 // Slides a window along the path. For each last edge, it reaches as far back as is still certain.
-fn Flow.add_longest_within(
-  self,
-  path: [Int],
-  losses: [LeastLoss],
-  edit amounts: Map<List<Int>, Int>,
-) {
+fn Flow.add_longest_within(self, path: [Int], widest: [Widest], edit amounts: Map<List<Int>, Int>) {
   proved require @is_walk(path), every step in path { @edges[step].total > 0 }
-  proved require @are_longest(amounts), are_least_losses(losses, @network, @edges.size)
+  proved require @are_longest(amounts), are_widest(widest, @network, @edges.size)
   claim never panics
   claim terminates
   claim @are_longest(amounts), @has_longest_within(path, amounts)
@@ -189,14 +160,14 @@ fn Flow.add_longest_within(
 
       proof is_within_traffic(self, path[first])
       proof excess_without_first(self, path[first..=last])
-      dropped = links[path[first]]
-      staying += @network.traffic(dropped.to) - dropped.total
+      staying += @network.merging(path[first])
       first += 1
     }
 
-    can_grow =
-      staying > losses[links[path[first]].from].backward or staying > losses[links[edge].to].forward
-    proof grows_by_the_least_loss(self, losses, path[first..=last])
+    can_grow = (@way_before(path[first], widest) is some(earlier)
+        and staying > @network.merging(earlier))
+      or (@way_after(edge, widest) is some(next) and staying > @network.bypassing(next))
+    proof grows_by_the_widest_way(self, widest, path[first..=last])
     proof only_the_window_is_longest(self, path, first, last + 1)
     if not can_grow { amounts[path[first..=last]] = Int(staying) }
     prove @has_longest_ending(path, last + 1, amounts)

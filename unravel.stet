@@ -3,12 +3,13 @@
 
 pub module
 
-part meaning, stretches, proofs/exact, proofs/explain, proofs/longest, proofs/stretches
+part meaning, strands, stretches
+part proofs/exact, proofs/explain, proofs/longest, proofs/strands, proofs/stretches
 
 import cost
 import ./core/ledger { Ledger, no_flow_is_stranded }
 import ./core/loops { LoopSearch }
-import ./core/network { Network, Node }
+import ./core/network { Link, Network, Node }
 import ./core/sparing {
   is_other_exit, is_whole_path, sparing_path, sparing_path_spares, staying, unavoidable,
 }

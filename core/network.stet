@@ -97,6 +97,9 @@ pub fn Network.bypassing(self, edge: Int) -> i128 {
   @traffic(@links[edge].from) - @links[edge].total
 }
 
+// How much visits the node where an edge ends, and didn't come along that edge.
+pub fn Network.merging(self, edge: Int) -> i128 { @traffic(@links[edge].to) - @links[edge].total }
+
 fn exits_by_node(links: [Link], node_count: Size) -> List<List<Int>> {
   proved require every link in links { link.from < node_count }
   claim result.size == node_count, are_exits_of(result, links)

@@ -16,25 +16,6 @@ spec fn Flow.has_longest_within(self, path: [Int], amounts: Map<List<Int>, Int>)
   every end in 1..=path.size { @has_longest_ending(path, end, amounts) }
 }
 
-// The losses are the least over the first `count` edges.
-spec fn are_least_losses(losses: [LeastLoss], numbered: Network, count: Int) -> Bool {
-  links = numbered.links
-  losses.size == numbered.nodes.size
-    and count <= links.size
-    and (every edge in 0..count {
-      link = links[edge]
-      losses[link.to].backward <= numbered.traffic(link.to) - link.total
-        and losses[link.from].forward <= numbered.traffic(link.from) - link.total
-    })
-    and every node, loss in losses {
-      traffic = numbered.traffic(node)
-      (loss.backward == traffic
-          or any link in links { link.to == node and loss.backward == traffic - link.total })
-        and (loss.forward == traffic
-          or any link in links { link.from == node and loss.forward == traffic - link.total })
-    }
-}
-
 // Making a walk longer never adds to its excess.
 proof fn excess_of_part(flow: Flow, steps: [Int], start: Int, end: Int) {
   require flow.is_walk(steps), 0 <= start < end <= steps.size
@@ -47,6 +28,25 @@ proof fn excess_of_part(flow: Flow, steps: [Int], start: Int, end: Int) {
     excess_without_first(flow, steps)
     excess_of_part(flow, steps[1..], start - 1, end - 1)
   }
+}
+
+proof fn excess_with_one_more(flow: Flow, steps: [Int], edge: Int) {
+  require flow.is_walk(steps), 0 <= edge < flow.edges.size
+
+  spec links = flow.network.links
+  claim if links[edge].to == links[steps[0]].from {
+    flow.is_walk([edge] + steps)
+      and flow.excess([edge] + steps) == flow.excess(steps) - flow.network.merging(edge)
+  }
+
+  claim if links[edge].from == links[steps[steps.size - 1]].to {
+    flow.is_walk(steps + [edge])
+      and flow.excess(steps + [edge]) == flow.excess(steps) - flow.network.bypassing(edge)
+  }
+
+  is_within_traffic(flow, edge)
+  prove ([edge] + steps)[1..] == steps, (steps + [edge])[..steps.size] == steps
+  if links[edge].to == links[steps[0]].from { excess_without_first(flow, [edge] + steps) }
 }
 
 proof fn with_one_more(flow: Flow, steps: [Int], edge: Int) {
@@ -67,30 +67,24 @@ proof fn with_one_more(flow: Flow, steps: [Int], edge: Int) {
   if flow.is_walk([edge] + steps) { excess_without_first(flow, [edge] + steps) }
 }
 
-proof fn grows_by_the_least_loss(flow: Flow, losses: [LeastLoss], steps: [Int]) {
-  require flow.has_excess(steps), are_least_losses(losses, flow.network, flow.edges.size)
+// If any edge can be added at one end of a certain stretch, the widest can.
+proof fn grows_by_the_widest_way(flow: Flow, widest: [Widest], steps: [Int]) {
+  require flow.has_excess(steps), are_widest(widest, flow.network, flow.edges.size)
 
-  spec links = flow.network.links
-  spec start = links[steps[0]].from
-  spec end = links[steps[steps.size - 1]].to
-  spec amount = flow.excess(steps)
-  claim amount <= flow.edges[steps[0]].total
+  claim flow.excess(steps) <= flow.edges[steps[0]].total
   claim flow.is_longest_certain(steps)
-    == (amount <= losses[start].backward and amount <= losses[end].forward)
+    == (flow.stops_before(steps, widest) and flow.stops_after(steps, widest))
 
   excess_of_part(flow, steps, 0, 1)
   excess_of_part(flow, steps, steps.size - 1, steps.size)
   is_within_traffic(flow, steps[0])
   is_within_traffic(flow, steps[steps.size - 1])
-  if links.find_where(
-    link => link.to == start and amount > flow.network.traffic(start) - link.total
-  ) is some(edge) {
+  if flow.way_before(steps[0], widest) is some(edge) { with_one_more(flow, steps, edge) }
+  if flow.way_after(steps[steps.size - 1], widest) is some(edge) {
     with_one_more(flow, steps, edge)
-  } else if links.find_where(
-    link => link.from == end and amount > flow.network.traffic(end) - link.total
-  ) is some(edge) {
-    with_one_more(flow, steps, edge)
-  } else {
+  }
+
+  if flow.stops_before(steps, widest) and flow.stops_after(steps, widest) {
     prove every edge in 0..flow.edges.size {
       not flow.has_excess([edge] + steps) and not flow.has_excess(steps + [edge])
     } by {
@@ -117,30 +111,25 @@ proof fn only_the_window_is_longest(flow: Flow, path: [Int], first: Int, end: In
   }
 }
 
-proof fn carries_flow(flow: Flow, paths: [Route], at: Int) {
-  require flow.is_explained_by(paths, []), 0 <= at < paths.size
-  claim every step in paths[at].edges { flow.edges[step].total > 0 }
-}
-
-proof fn is_within_some_path(
-  flow: Flow,
-  paths: [Route],
-  steps: [Int],
-  amounts: Map<List<Int>, Int>,
-) {
-  require flow.is_explained_by(paths, []), flow.is_longest_certain(steps)
-  require every path in paths { flow.has_longest_within(path.edges, amounts) }
+proof fn is_listed_if_within(flow: Flow, path: [Int], steps: [Int], amounts: Map<List<Int>, Int>) {
+  require flow.is_longest_certain(steps),
+    travels(path, steps),
+    flow.has_longest_within(path, amounts)
   claim amounts.has(steps)
 
-  excess_is_sent(flow, paths, steps)
-  if paths.first_where(path => travels(path.edges, steps)) is some(path) {
-    prove every at in 0..path.edges.size {
-      if has_at(path.edges, steps, at) { amounts.has(steps) }
-    } by {
-      prove path.edges[at..at + steps.size] == steps
-      prove flow.has_longest_ending(path.edges, at + steps.size, amounts)
-    }
+  prove every at in 0..path.size {
+    if has_at(path, steps, at) { amounts.has(steps) }
+  } by {
+    prove path[at..at + steps.size] == steps
+    prove flow.has_longest_ending(path, at + steps.size, amounts)
   }
+}
+
+proof fn carried_walk_is_short(flow: Flow, steps: [Int]) {
+  require flow.first_loop is none, flow.carries_flow(steps)
+  claim steps.size <= flow.edges.size
+
+  only_descends(flow.network.links, flow.edges.map(edge => edge.total), flow.ranks, steps)
 }
 
 // A walk that something must travel has flow on every edge, so it can't go on for ever.
@@ -153,7 +142,7 @@ proof fn certain_walk_is_short(flow: Flow, steps: [Int]) {
     excess_of_part(flow, steps, at, at + 1)
   }
 
-  only_descends(flow.network.links, flow.edges.map(edge => edge.total), flow.ranks, steps)
+  carried_walk_is_short(flow, steps)
 }
 
 // The steps are at position `at` of a walk that has grown from them.

@@ -42,6 +42,18 @@ fn trunk(length: Int) -> List<Edge> {
   edges
 }
 
+// Many ways onto a line that keeps forking. Its stretches are short, but any explanation has as
+// many paths as ways on, and each is as long as the line.
+fn forks(count: Int) -> List<Edge> {
+  var edges = List.filled_by(count, _ => link("s", "0", 3))
+  for at in 0..count {
+    next = if at == count - 1 { "t" } else { "{at + 1}" }
+    edges.extend([link("{at}", next, count), link("{at}", next, 2 * count)])
+  }
+
+  edges
+}
+
 // The totals of random trips through layers of nodes, or of random round trips.
 fn layers(depth: Int, breadth: Int, trips: Int, is_circular: Bool) -> List<Edge> {
   var rng = random.new(1), totals = Map<(Text, Text), Int>()
@@ -114,4 +126,9 @@ fn main() {
   run("wide layers", layers(20, 1000, 50_000, false))
   run("deep layers", layers(200, 20, 2000, false))
   run("round trips", layers(20, 1000, 50_000, true))
+
+  // These are beyond `explain`, which listing the stretches mustn't depend on.
+  Console.print("large funnel and forks:")
+  run_stretches("large funnel", Flow.new(funnel(100_000, 900_000), ["s"], ["t"]))
+  run_stretches("forks", Flow.new(forks(300_000), ["s"], ["t"]))
 }
