@@ -63,7 +63,6 @@ fn Flow.line_from(self, head: Int, widest: [Widest]) -> List<Int> {
   after = @lead_out(strand[strand.size - 1], widest)
   proof parts_make_a_line(self, widest, before, strand, after)
   spec line = before + strand + after
-  proof carried_walk_is_short(self, line)
   prove every steps: List<Int> {
     if @head_for(steps, widest) == head { travels(line, steps) }
   } by {
@@ -82,7 +81,6 @@ fn Flow.strand_from(self, head: Int, widest: [Widest]) -> List<Int> {
   var strand: List<Int> = [head], last = head
   while @way_after(last, widest) is some(next) and @way_before(next, widest) == last {
     invariant @carries_flow(strand), strand[0] == head, strand[strand.size - 1] == last
-    invariant @comes_by_widest(strand, widest), @goes_by_widest(strand, widest)
     decreases @ranks[@network.links[last].to]
 
     strand.push(next)
@@ -134,13 +132,10 @@ fn Flow.lead_out(self, edge: Int, widest: [Widest]) -> List<Int> {
 
   var steps = List<Int>(), last = edge, staying = i128(@edges[edge].total)
   while @way_after(last, widest) is some(next) and staying > @network.bypassing(next) {
-    invariant @carries_flow([edge] + steps), @goes_by_widest([edge] + steps, widest)
     invariant ([edge] + steps)[steps.size] == last, staying == @excess([edge] + steps), staying > 0
     decreases @ranks[@network.links[last].to]
 
     proof is_within_traffic(self, next)
-    proof excess_with_one_more(self, [edge] + steps, next)
-    prove [edge] + (steps + [next]) == ([edge] + steps) + [next]
     staying -= @network.bypassing(next)
     steps.push(next)
     last = next

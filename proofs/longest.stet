@@ -25,7 +25,6 @@ proof fn excess_of_part(flow: Flow, steps: [Int], start: Int, end: Int) {
   if end < steps.size {
     excess_of_part(flow, steps[..steps.size - 1], start, end)
   } else if start > 0 {
-    excess_without_first(flow, steps)
     excess_of_part(flow, steps[1..], start - 1, end - 1)
   }
 }
@@ -44,8 +43,6 @@ proof fn excess_with_one_more(flow: Flow, steps: [Int], edge: Int) {
       and flow.excess(steps + [edge]) == flow.excess(steps) - flow.network.bypassing(edge)
   }
 
-  is_within_traffic(flow, edge)
-  prove ([edge] + steps)[1..] == steps, (steps + [edge])[..steps.size] == steps
   if links[edge].to == links[steps[0]].from { excess_without_first(flow, [edge] + steps) }
 }
 
@@ -137,7 +134,6 @@ proof fn certain_walk_is_short(flow: Flow, steps: [Int]) {
   require not flow.has_loop(), flow.has_excess(steps)
   claim steps.size <= flow.edges.size
 
-  loop_is_known(flow)
   prove every at, step in steps { flow.edges[step].total > 0 } by {
     excess_of_part(flow, steps, at, at + 1)
   }

@@ -137,21 +137,6 @@ spec fn Flow.head_for(self, steps: [Int], widest: [Widest]) -> Int {
   @head_of(steps[at], widest)
 }
 
-proof fn two_edges_share_the_traffic(flow: Flow, one: Int, other: Int, count: Int) {
-  require 0 <= one < flow.edges.size,
-    0 <= other < flow.edges.size,
-    one != other,
-    0 <= count <= flow.edges.size
-
-  spec edges = flow.edges
-  spec both = (if one < count { edges[one].total } else { 0 })
-    + (if other < count { edges[other].total } else { 0 })
-  claim if edges[one].from == edges[other].from { both <= outflow(edges[..count], edges[one].from) }
-  claim if edges[one].to == edges[other].to { both <= inflow(edges[..count], edges[one].to) }
-
-  if count > 0 { two_edges_share_the_traffic(flow, one, other, count - 1) }
-}
-
 // An edge that carries most of a node's traffic is the widest there.
 proof fn most_is_widest(flow: Flow, widest: [Widest], edge: Int) {
   require flow.has_strands(widest), 0 <= edge < flow.edges.size
@@ -159,15 +144,6 @@ proof fn most_is_widest(flow: Flow, widest: [Widest], edge: Int) {
   spec link = flow.network.links[edge]
   claim if flow.network.bypassing(edge) < link.total { widest[link.from].exit == edge }
   claim if flow.network.merging(edge) < link.total { widest[link.to].entry == edge }
-
-  is_within_traffic(flow, edge)
-  if widest[link.from].exit is some(other) and other != edge {
-    two_edges_share_the_traffic(flow, edge, other, flow.edges.size)
-  }
-
-  if widest[link.to].entry is some(other) and other != edge {
-    two_edges_share_the_traffic(flow, edge, other, flow.edges.size)
-  }
 }
 
 // Where an edge is in the line of its strand.
@@ -213,6 +189,7 @@ proof fn lines_up(
     prove line[place - at + size - 2] == steps[size - 2]
     prove flow.way_after(steps[size - 2], widest) == steps[size - 1]
     if place - at + size > line.size {
+      // The line wouldn't have stopped short of this edge.
       spec shared = end - 1 - place + at
       prove rest[shared..] == line[end - 1..]
       excess_of_part(flow, rest, shared, size - 1)
@@ -231,6 +208,7 @@ proof fn lines_up(
     prove line[place - at + 1] == steps[1]
     prove flow.way_before(steps[1], widest) == steps[0]
     if place < at {
+      // The line would have gone back as far as this edge.
       prove rest[..start + 1] == line[..=start]
       excess_of_part(flow, rest, 0, start + 1)
       prove false
@@ -252,17 +230,8 @@ proof fn is_on_its_line(
   claim travels(line, steps)
 
   spec at = flow.narrowest_at(steps)
-  excess_of_part(flow, steps, at, at + 1)
-  lines_up(
-    flow,
-    widest,
-    line,
-    start,
-    end,
-    flow.place_in(line, start, end, widest, steps[at]),
-    steps,
-    at,
-  )
+  spec place = flow.place_in(line, start, end, widest, steps[at])
+  lines_up(flow, widest, line, start, end, place, steps, at)
 }
 
 proof fn parts_make_a_line(
@@ -282,7 +251,6 @@ proof fn parts_make_a_line(
   spec end = before.size + strand.size
   spec first = before + [strand[0]]
   spec last = [strand[strand.size - 1]] + after
-  prove line[..=start] == first, line[end - 1..] == last
   prove every at in 0..line.size {
     line[at]
       == if at <= start {
@@ -293,6 +261,4 @@ proof fn parts_make_a_line(
         last[at - end + 1]
       }
   }
-
-  prove flow.carries_flow(line)
 }
