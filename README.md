@@ -47,7 +47,11 @@ Routes and stretches refer to edges by their indexes in your list. Edges may be 
 
 ## Speed
 
-On a layered network, `explain` takes about 0.6 s for 100,000 edges and 11 s for a million, and `certain_stretches` about the same. At worst, each path costs a look at every edge: a hub with 3,000 wide ways in and 100,000 narrow ways out takes 12 s. `Flow.new` takes 0.3 s for a million edges, and `must_travel` only reads the edges that you give it.
+`Flow.new` takes up to a second for a million edges. `certain_stretches` takes time in proportion to the number of edges plus the length of its answer, apart from sorting it, and 0.4 s for a million short stretches. `must_travel` and `edges_along` only look at the edges or nodes that you give them.
+
+On a layered network, `explain` takes a second or two for 100,000 edges, and 11 s for a million. Two shapes cost much more:
+- **A hub with many wide ways in, and many narrow ways out that differ in size.** At worst, each path costs a look at every edge. With 10,000 suppliers and 100,000 customers, it takes about a minute if each customer gets up to a million, and a second if each gets up to a thousand. If you reverse every edge and swap the sources with the sinks, it takes under a second, and you can read the routes backward.
+- **Many paths that share a long way.** Each path lists all its edges, so 10,000 paths of 10,000 edges take 8 s and 1.3 GB.
 
 ## How sure you can be
 
@@ -59,15 +63,17 @@ On a layered network, `explain` takes about 0.6 s for 100,000 edges and 11 s for
 - `must_travel` and `certain_stretches` fail with `HasLoop` just when some loop has flow on all its edges, and they name the nodes of such a loop. Otherwise `certain_stretches` always answers, and `must_travel` does for any edges that join.
 - `must_travel` is exact. No explanation sends less along the stretch, and some explanation sends just that much.
 - Every explanation contains each stretch from `certain_stretches`, and its amount is what `must_travel` says. None is repeated or could be longer, and whatever every explanation contains is in the list, or is part of a stretch that is.
-- `edges_along` succeeds just when it's given two or more nodes with exactly one edge from each to the next, and returns those edges. For edges that join, `nodes_along` gives the nodes that they pass.
+- `edges_along` succeeds just when it's given two or more nodes with exactly one edge from each to the next, and returns those edges. Its work depends only on the names that it's given, if a lookup in a Map is counted by the size of its key.
+- For edges that join, `nodes_along` gives the nodes that they pass.
 
-**Where the proofs stop.** They take the claims of Stet's standard library as given, and suppose that memory doesn't run out. They say nothing of how long a call takes. `nodes_along` panics if it's given an index that isn't an edge's. `stet add` counts the panics, guards and loops in the code without using these proofs, so it still lists some.
+**Where the proofs stop.** They take Stet's standard library as given, including some code of it that isn't proved, and suppose that memory doesn't run out. Except for `edges_along`, they say nothing of how long a call takes. `nodes_along` panics if it's given an index that isn't an edge's, and doesn't notice if the edges don't join. `stet add` counts the panics, guards and loops in the code without using these proofs, so it still lists some.
 
-**Checked on every call** of `explain` and `certain_stretches`, as well as proved: each route is a real path or loop, and no flow is left over.
+**Checked on every call** of `explain`, as well as proved: each route is a real path or loop, and no flow is left over.
 
 **Only tested:**
 - Which loops are taken out, and which of equally wide paths comes first. Every route of random flows of up to 41 nodes is compared with a plain search.
 - The order of the certain stretches, on random flows of that size, and the order of the gaps, on examples.
 - Which `StretchError` is given and what it names, and the wording of every failure.
+- That the work of `certain_stretches` is in proportion to the flow and the answer, on 216 shapes of flow.
 
 The tests also compare small random flows with a model that tries every path and every explanation, and test/large.stet runs flows of up to a million edges.
