@@ -63,10 +63,10 @@ On a layered network, `explain` takes a second or two for 100,000 edges, and 11 
 - `must_travel` and `certain_stretches` fail with `HasLoop` just when some loop has flow on all its edges, and they name the nodes of such a loop. Otherwise `certain_stretches` always answers, and `must_travel` does for any edges that join.
 - `must_travel` is exact. No explanation sends less along the stretch, and some explanation sends just that much.
 - Every explanation contains each stretch from `certain_stretches`, and its amount is what `must_travel` says. None is repeated or could be longer, and whatever every explanation contains is in the list, or is part of a stretch that is.
-- `edges_along` succeeds just when it's given two or more nodes with exactly one edge from each to the next, and returns those edges. Its work depends only on the names that it's given, if a lookup in a Map is counted by the size of its key.
+- `edges_along` succeeds just when it's given two or more nodes with exactly one edge from each to the next, and returns those edges.
 - For edges that join, `nodes_along` gives the nodes that they pass.
 
-**Where the proofs stop.** They take Stet's standard library as given, including some code of it that isn't proved, and suppose that memory doesn't run out. Except for `edges_along`, they say nothing of how long a call takes. `nodes_along` panics if it's given an index that isn't an edge's, and doesn't notice if the edges don't join. `stet add` counts the panics, guards and loops in the code without using these proofs, so it still lists some.
+**Where the proofs stop.** They take Stet's standard library as given, including some code of it that isn't proved, and suppose that memory doesn't run out. They say nothing of how long a call takes. `nodes_along` panics if it's given an index that isn't an edge's, and doesn't notice if the edges don't join. `stet add` counts the panics, guards and loops in the code without using these proofs, so it still lists some.
 
 **Checked on every call** of `explain`, as well as proved: each route is a real path or loop, and no flow is left over.
 
@@ -74,6 +74,6 @@ On a layered network, `explain` takes a second or two for 100,000 edges, and 11 
 - Which loops are taken out, and which of equally wide paths comes first. Every route of random flows of up to 41 nodes is compared with a plain search.
 - The order of the certain stretches, on random flows of that size, and the order of the gaps, on examples.
 - Which `StretchError` is given and what it names, and the wording of every failure.
-- That the work of `certain_stretches` is in proportion to the flow and the answer, on 216 shapes of flow.
+- That the work of `certain_stretches` is in proportion to the flow and the answer, and that `edges_along` and `must_travel` don't slow down in a large flow, on many shapes of flow.
 
 The tests also compare small random flows with a model that tries every path and every explanation, and test/large.stet runs flows of up to a million edges.

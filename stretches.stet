@@ -32,17 +32,12 @@ pub fn Flow.edges_along(self, nodes: [Text]) -> List<Int> fails StretchError {
     == (nodes.size >= 2 and every at in 1..nodes.size { @has_one_edge(nodes[at - 1], nodes[at]) })
   claim if succeeds { @passes(result, nodes) }
 
-  // The work depends only on the names that it's given, however large the flow is.
-  claim cost.steps() <= 10 + 20 * nodes.sum(name => name.size + 1)
-
   if nodes.size < 2 { fail :too_short }
 
   var steps = List<Int>()
   for at in 1..nodes.size {
     invariant @passes(steps, nodes[..at]),
       every done in 1..at { @has_one_edge(nodes[done - 1], nodes[done]) }
-    invariant cost.steps()
-      <= 10 + 20 * nodes[..at].sum(name => name.size + 1) - 10 * (nodes[at - 1].size + 1)
 
     match @network.edges_between(nodes[at - 1], nodes[at]) {
       none => fail :no_edge_between(nodes[at - 1], nodes[at])

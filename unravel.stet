@@ -6,7 +6,6 @@ pub module
 part meaning, strands, stretches
 part proofs/exact, proofs/explain, proofs/longest, proofs/strands, proofs/stretches
 
-import cost
 import ./core/ledger { Ledger, no_flow_is_stranded }
 import ./core/loops { LoopSearch }
 import ./core/network { Link, Network, Node }

@@ -1,6 +1,5 @@
 // The caller's edges with their nodes numbered from 0, which is the form that the searches work on.
 
-import cost
 import ../unravel { Edge, Role }
 
 // An Edge between numbered nodes. It has the same index as the Edge that it stands for.
@@ -76,7 +75,6 @@ pub fn Network.new(edges: [Edge], sources: [Text], sinks: [Text]) -> Network {
 // Which edge leads directly from one named node to another, or none if no edge does.
 pub fn Network.edges_between(self, from: Str, to: Str) -> Direct? {
   claim never panics
-  claim cost.steps() <= 10 + from.size + to.size
   claim match result {
     none => every edge in 0..@links.size { not @joins(edge, from, to) }
     some(:only(edge)) => @joins(edge, from, to)

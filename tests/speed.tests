@@ -87,3 +87,23 @@ test "the work of listing stretches is in proportion to the flow's size plus the
   expect tasks.isolated(Limits { cpu: :total(2us * size) }, () => flow.certain_stretches())
     == stretches
 }
+
+test "asking about one edge takes a fixed amount of work, whatever is around it" {
+  var journey = Journey { rng: random.new(1) }
+  for _ in 0..2 { journey.add(each(Section.all)) }
+  flow = journey.flow()
+
+  var counts = Map<(Text, Text), Int>()
+  for edge in flow.edges { counts.increment((edge.from, edge.to)) }
+
+  amounts = tasks.isolated(Limits { cpu: :total(1us * flow.edges.size) }, () => {
+    flow.edges.map(edge => {
+      flow.must_travel(flow.edges_along([edge.from, edge.to])) catch :several_edges_between(_, _) {
+        -1
+      }
+    })
+  })
+
+  expect amounts
+    == flow.edges.map(edge => if counts[(edge.from, edge.to)] == 1 { edge.total } else { -1 })
+}
