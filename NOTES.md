@@ -2,11 +2,7 @@
 
 ## Open questions about the spec
 
-- **Which nodes are interior?** The spec doesn't say how sources and sinks are known. The caller names them, any number of each, and every other node is interior. They aren't guessed from the edges, since a dead end that lost its parcels would then pass for a sink.
-- **May flow pass through a source or a sink?** Here it may. Paths start at a source for just what it sends beyond what it receives, and end at a sink for just what it keeps. A source that receives more than it sends, or a sink that sends more than it receives, is reported with its gap.
-- **May one node be both?** Here it's refused, since the totals wouldn't say how much ends there and how much only passes through. Give its arrivals and its departures different names.
 - **Is the order of tied paths worth a slow `explain` at a busy hub?** Here the order is kept. It depends on how wide every way on is, and each path through a hub changes that for all the wide ways in, which can take minutes (README.md, Speed). A search that works outward from each path's narrowest edge should avoid that at a hub. It would still take a widest path each time, but not the one that the rule for ties below names.
-- **Are two edges between the same nodes different links?** Here they are. So if one link is listed twice, say once for each day, a stretch along it may not be certain although it would be for the summed totals, and `edges_along` refuses it. The alternative is to add such edges together.
 - **Should `nodes_along` refuse edges that don't join?** Here it doesn't. It gives the first edge's start and every edge's end, which then reads as a trip that can't be made. The alternative is to panic, as it does for an unknown index.
 
 ## What must always hold
@@ -21,6 +17,10 @@
 
 ## Other rules
 
+- The caller names the sources and the sinks, any number of each, and every other node is interior. They aren't guessed from the edges, since a dead end that lost its parcels would then pass for a sink.
+- Flow may pass through a source or a sink. Paths start at a source for just what it sends beyond what it receives, and end at a sink for just what it keeps. A source that receives more than it sends, or a sink that sends more than it receives, is reported with its gap.
+- A node that's both a source and a sink is refused, since the totals wouldn't say how much ends there and how much only passes through. Give its arrivals and its departures different names.
+- Two edges between the same nodes are different links, such as road and rail. They're never added together.
 - Names are compared exactly, byte for byte.
 - A source or a sink may be listed twice, or be on no edge. A flow that only circulates needs neither.
 - A negative total is reported before a node that's both a source and a sink, and that before any gaps. Only the first of either is named.

@@ -45,6 +45,8 @@ demo/main.stet is a longer example. Build it with `stet build demo/main.stet -o 
 
 Routes and stretches refer to edges by their indexes in your list. Edges may be parallel, lead from a node to itself, or carry nothing. A total may be any Int from 0 up, even if a node's sum doesn't fit in one. Paths may pass through other sources and sinks.
 
+**If one link is listed several times, say once for each day, add those totals up first.** Two edges between the same nodes count as different links, such as road and rail, so less is certain of each than of their sum. Above, if port > hub were listed twice with 35 each, nothing would have to travel either of those edges and then hub > south, although 30 must travel port > hub > south. `edges_along` would also refuse port, hub, since it couldn't tell which edge you meant.
+
 ## Speed
 
 `Flow.new` takes up to a second for a million edges. `certain_stretches` takes time in proportion to the number of edges plus the length of its answer, apart from sorting it, and 0.4 s for a million short stretches. `must_travel` and `edges_along` only look at the edges or nodes that you give them.

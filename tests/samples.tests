@@ -15,6 +15,13 @@ pub fn edges_of(text: Str) -> List<Edge> {
 // A flow from "s" to "t".
 pub fn flow_of(text: Str) -> Flow { Flow.new(edges_of(text), ["s"], ["t"]) }
 
+// The flow in README.md, whose edges are also here to make variations from.
+pub const parcels = "port>hub=70 airport>hub=30 hub>north=40 hub>south=60"
+
+pub fn parcel_flow(text: Str = parcels) -> Flow {
+  Flow.new(edges_of(text), ["port", "airport"], ["north", "south"])
+}
+
 pub data Shape { nodes: Int, paths: Int, loops: Int, max_weight: Int }
 
 // Adds up random routes, so the totals balance. Paths only go up in their nodes' numbers, so

@@ -1,7 +1,7 @@
 import random
 import unravel { Flow, HasLoop }
 import ./model
-import ./samples { Shape, edges_of, flow_of, random_flow }
+import ./samples { Shape, edges_of, flow_of, parcel_flow, random_flow }
 
 // Two streams meet at m, and part again.
 const crossing = "s>a=7 s>b=3 a>m=7 b>m=3 m>c=4 m>d=6 c>t=4 d>t=6 b>c=0"
@@ -66,6 +66,15 @@ test looked_up {
   "sax" => `no edge leads from "a" to "x"`
   "xa"  => `no edge leads from "x" to "a"`
   "abt" => `more than one edge leads from "b" to "t"`
+}
+
+test "a link that's listed twice is two links, and less is certain than of their sum" {
+  twice = parcel_flow("port>hub=35 port>hub=35 airport>hub=30 hub>north=40 hub>south=60")
+  expect twice.must_travel([0, 4]) == 0 and twice.must_travel([1, 4]) == 0
+  expect twice.edges_along(["port", "hub"]) fails :several_edges_between("port", "hub")
+
+  summed = parcel_flow()
+  expect summed.must_travel(summed.edges_along(["port", "hub", "south"])) == 30
 }
 
 fn small_flow(seed: u64) -> Flow {
