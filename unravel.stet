@@ -183,7 +183,7 @@ fn peel_paths(edit books: Ledger, ranks: ProofOnly<List<Int>>) {
 // with.
 pub fn Flow.nodes_along(self, steps: [Int]) -> List<Text> {
   require steps.all(step => 0 <= step < @edges.size)
-  claim if @is_walk(steps) { @passes(steps, result) }
+  claim if steps.is_empty() { result.is_empty() } else { @passes(steps, result) }
 
   first = steps.first() else return []
   var nodes: List<Text> = [@edges[first].from]
