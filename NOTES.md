@@ -3,7 +3,6 @@
 ## Open questions about the spec
 
 - **Is the order of tied paths worth a slow `explain` at a busy hub?** Here the order is kept. It depends on how wide every way on is, and each path through a hub changes that for all the wide ways in, which can take minutes (README.md, Speed). A search that works outward from each path's narrowest edge should avoid that at a hub. It would still take a widest path each time, but not the one that the rule for ties below names.
-- **Should `nodes_along` refuse edges that don't join?** Here it doesn't. It gives the first edge's start and every edge's end, which then reads as a trip that can't be made. The alternative is to panic, as it does for an unknown index.
 
 ## What must always hold
 
@@ -14,6 +13,7 @@
 5. Once the loops are out, each path is the widest one that's left.
 6. When I'm told how much must travel a stretch, no explanation sends less along it, and some explanation sends just that much.
 7. The certain stretches are all of those that every explanation contains, each as long as it can be.
+8. The names that I'm given for some edges are always a trip along just those edges.
 
 ## Other rules
 
@@ -30,4 +30,4 @@
 - An edge that carries nothing is in no route and makes no loop. Nothing must travel a stretch that has one.
 - A loop anywhere in the flow rules out every question about stretches.
 - A certain stretch may be a single edge. Stretches with equal amounts are in the order of their edges' indexes.
-- Passing `nodes_along` an index that isn't an edge's is the caller's bug, and panics. `must_travel` fails instead.
+- Passing `nodes_along` an index that isn't an edge's, or an edge that doesn't start where the one before it ended, is the caller's bug, and panics. `must_travel` fails instead. For `nodes_along`, no edges give no names, and an edge that carries nothing still joins.

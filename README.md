@@ -40,7 +40,7 @@ demo/main.stet is a longer example. Build it with `stet build demo/main.stet -o 
 | `flow.explain()` | Takes out the loops, and then the widest path again and again. The result is short, but may not be the shortest. |
 | `flow.must_travel(edges)` | The least that any explanation sends along those edges in a row. It fails with `HasLoop` if the flow has a loop. |
 | `flow.certain_stretches()` | The stretches that every explanation contains, each as long as it can be, with the largest amounts first. It fails with `HasLoop` too. |
-| `flow.nodes_along(edges)` | The names of the nodes that a route or a stretch passes. |
+| `flow.nodes_along(edges)` | The names of the nodes that a route or a stretch passes. It panics if an index isn't an edge's, or the edges don't join. |
 | `flow.edges_along(nodes)` | The edges through those nodes. It fails if there's no edge between two of them, or more than one. |
 
 Routes and stretches refer to edges by their indexes in your list. Edges may be parallel, lead from a node to itself, or carry nothing. A total may be any Int from 0 up, even if a node's sum doesn't fit in one. Paths may pass through other sources and sinks.
@@ -66,9 +66,9 @@ On a layered network, `explain` takes a second or two for 100,000 edges, and 11 
 - `must_travel` is exact. No explanation sends less along the stretch, and some explanation sends just that much.
 - Every explanation contains each stretch from `certain_stretches`, and its amount is what `must_travel` says. None is repeated or could be longer, and whatever every explanation contains is in the list, or is part of a stretch that is.
 - `edges_along` succeeds just when it's given two or more nodes with exactly one edge from each to the next, and returns those edges.
-- For edges that join, `nodes_along` gives the nodes that they pass.
+- The names from `nodes_along` are always a trip along just the edges that it was given. It doesn't panic for edges that join, and that they do is checked on every call.
 
-**Where the proofs stop.** They take Stet's standard library as given, including some code of it that isn't proved, and suppose that memory doesn't run out. They say nothing of how long a call takes. `nodes_along` panics if it's given an index that isn't an edge's, and doesn't notice if the edges don't join. `stet add` counts the panics, guards and loops in the code without using these proofs, so it still lists some.
+**Where the proofs stop.** They take Stet's standard library as given, including some code of it that isn't proved, and suppose that memory doesn't run out. They say nothing of how long a call takes. `stet add` counts the panics, guards and loops in the code without using these proofs, so it still lists some.
 
 **Checked on every call** of `explain`, as well as proved: each route is a real path or loop, and no flow is left over.
 

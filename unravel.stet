@@ -180,9 +180,11 @@ fn peel_paths(edit books: Ledger, ranks: ProofOnly<List<Int>>) {
 }
 
 // The names of the nodes that a route passes, in order. A loop ends with the name that it began
-// with.
+// with. It panics unless each step is an edge's index, and starts where the one before it ends.
 pub fn Flow.nodes_along(self, steps: [Int]) -> List<Text> {
   require steps.all(step => 0 <= step < @edges.size)
+  require every at in 1..steps.size { @edges[steps[at - 1]].to == @edges[steps[at]].from }
+  claim never panics
   claim if steps.is_empty() { result.is_empty() } else { @passes(steps, result) }
 
   first = steps.first() else return []
