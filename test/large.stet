@@ -1,10 +1,14 @@
 // Runs large flows of awkward shapes through the built package, and prints how long each call
-// takes.
+// takes. It fails if `explain` takes far longer than it should.
 
 import random
-import unravel { Edge, Flow }
+import tasks { Limits }
+import unravel { Edge, Explanation, Flow }
 
 data Wrong { what: Text }
+
+// Each explanation should take a second or less, so this leaves room for a slow machine.
+const patience = Limits { cpu: :total(15s) }
 
 fn link(from: Str, to: Str, total: Int) -> Edge { Edge { from, to, total } }
 
@@ -75,11 +79,29 @@ fn layers(depth: Int, breadth: Int, trips: Int, is_circular: Bool) -> List<Edge>
   totals.map(((from, to), total) => link(from, to, total))
 }
 
-fn run(name: Str, edges: [Edge]) {
+// Pairs of nodes that each send the other 1.
+fn pairs(count: Int) -> List<Edge> {
+  var edges = List<Edge>()
+  for at in 0..count {
+    edges.extend([link("a{at}", "b{at}", 1), link("b{at}", "a{at}", 1)])
+  }
+
+  edges
+}
+
+fn run(
+  name: Str,
+  edges: [Edge],
+  sources: [Text] = ["s"],
+  sinks: [Text] = ["t"],
+) -> ignorable Explanation {
   started = Clock.monotonic()
-  flow = Flow.new(edges, ["s"], ["t"])
+  flow = Flow.new(edges, sources, sinks)
   checked = Clock.monotonic()
-  explanation = flow.explain()
+  explanation = tasks.isolated(patience, () => flow.explain()) catch report {
+    fail Wrong { what: "{name} wasn't explained: {report}" }
+  }
+
   explained = Clock.monotonic()
 
   var sums = List.filled(edges.size, 0)
@@ -97,6 +119,14 @@ fn run(name: Str, edges: [Edge]) {
   Console.print("{name}: {edges.size} edges checked in {checked - started}")
   Console.print("  {routes.size} routes in {explained - checked}")
   if explanation.loops.is_empty() { run_stretches(name, flow) }
+  explanation
+}
+
+fn run_pairs() {
+  Explanation { paths, loops } = run("pairs", pairs(100_000), sources: [], sinks: [])
+  if not paths.is_empty() or loops.size != 100_000 or loops.any(route => route.weight != 1) {
+    fail Wrong { what: "the pairs don't make one loop each" }
+  }
 }
 
 fn run_stretches(name: Str, flow: Flow) {
@@ -126,6 +156,7 @@ fn main() {
   run("wide layers", layers(20, 1000, 50_000, false))
   run("deep layers", layers(200, 20, 2000, false))
   run("round trips", layers(20, 1000, 50_000, true))
+  run_pairs()
 
   // These are beyond `explain`, which listing the stretches mustn't depend on.
   Console.print("large funnel and forks:")

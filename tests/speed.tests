@@ -107,3 +107,40 @@ test "asking about one edge takes a fixed amount of work, whatever is around it"
   expect amounts
     == flow.edges.map(edge => if counts[(edge.from, edge.to)] == 1 { edge.total } else { -1 })
 }
+
+// Explains the flow again, and may only take a fixed time for each edge of the flow and the answer.
+fn expect_quick_explanation(flow: Flow, per_edge: Duration) {
+  explanation = flow.explain()
+  size = flow.edges.size + (explanation.paths + explanation.loops).sum(route => route.edges.size)
+  expect tasks.isolated(Limits { cpu: :total(per_edge * size) }, () => flow.explain())
+    == explanation
+}
+
+// What a search for loops could be tempted to go over again after each one that it finds.
+type Circling = far_apart | at_one_node | along_the_way | after_a_trunk | round_a_ring
+
+fn Journey.add_loops(edit self, circling: Circling, count: Int) {
+  if circling is :round_a_ring {
+    ring = "r{@edges.size}/"
+    for at in 0..count {
+      @edges.push(link("{ring}{at}", "{ring}{(at + 1) % count}", 1))
+    }
+
+    return
+  }
+
+  if circling is :after_a_trunk { @add_stages(count, lanes: 1) }
+  for _ in 0..count {
+    if circling is :along_the_way { @add_stages(1, lanes: 1) }
+    start = if circling is :far_apart { "a{@edges.size}" } else { copy @reached }
+    turn = "b{@edges.size}"
+    @edges.extend([link(start, turn, 1), link(turn, start, 1)])
+  }
+}
+
+test "the work of finding loops is in proportion to the flow's size plus the loops' lengths" {
+  var journey = Journey { rng: random.new(1) }
+  for _ in 0..2 { journey.add_loops(each(Circling.all), 2000) }
+  if each(false, true) { journey.edges.reverse() }
+  expect_quick_explanation(journey.flow(), per_edge: 1us)
+}
