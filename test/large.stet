@@ -89,6 +89,35 @@ fn pairs(count: Int) -> List<Edge> {
   edges
 }
 
+// Edges, with their own sources and sinks.
+data Totals { edges: List<Edge>, sources: List<Text>, sinks: List<Text> }
+
+// A few suppliers send the same to a hub, which sends different amounts to many customers. Every
+// name begins with `area`.
+fn deliveries(area: Str) -> Totals {
+  sources = List.filled_by(10_000, at => "{area}s{at}")
+  sinks = List.filled_by(100_000, at => "{area}c{at}")
+  var edges = sources.map(name => link(name, "{area}hub", 4_999_215))
+  for at, name in sinks {
+    edges.push(link("{area}hub", name, 1 + at * 7919 % 1_000_000))
+  }
+
+  Totals { edges, sources, sinks }
+}
+
+fn Totals.reversed(self) -> Totals {
+  edges = @edges.map(edge => link(edge.to, edge.from, edge.total))
+  Totals { edges, sources: @sinks, sinks: @sources }
+}
+
+fn Totals.beside(self, other: Totals) -> Totals {
+  Totals {
+    edges: @edges + other.edges,
+    sources: @sources + other.sources,
+    sinks: @sinks + other.sinks,
+  }
+}
+
 fn run(
   name: Str,
   edges: [Edge],
@@ -129,6 +158,20 @@ fn run_pairs() {
   }
 }
 
+// The first paths should be those of the busiest customers, in any order.
+fn run_hubs(name: Str, totals: Totals, busiest: [Text]) {
+  Explanation { paths, loops } = run(name, totals.edges, totals.sources, totals.sinks)
+  first = paths[..busiest.size]
+  ends = first.flat_map(path => {
+    [copy totals.edges[path.edges[0]].from, copy totals.edges[path.edges[path.edges.size - 1]].to]
+  })
+
+  if not loops.is_empty() { fail Wrong { what: "{name} has a loop" } }
+  if first.any(path => path.weight != 999_950) or not busiest.all(each => ends.has(each)) {
+    fail Wrong { what: "{name} doesn't begin with its busiest customers" }
+  }
+}
+
 fn run_stretches(name: Str, flow: Flow) {
   started = Clock.monotonic()
   stretches = flow.certain_stretches()
@@ -157,6 +200,9 @@ fn main() {
   run("deep layers", layers(200, 20, 2000, false))
   run("round trips", layers(20, 1000, 50_000, true))
   run_pairs()
+  run_hubs("deliveries", deliveries(""), ["c98371"])
+  run_hubs("collections", deliveries("").reversed(), ["c98371"])
+  run_hubs("both", deliveries("").beside(deliveries("far ").reversed()), ["c98371", "far c98371"])
 
   // These are beyond `explain`, which listing the stretches mustn't depend on.
   Console.print("large funnel and forks:")
