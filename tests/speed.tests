@@ -144,3 +144,74 @@ test "the work of finding loops is in proportion to the flow's size plus the loo
   if each(false, true) { journey.edges.reverse() }
   expect_quick_explanation(journey.flow(), per_edge: 1us)
 }
+
+// How a hub is joined to its suppliers, or to its customers.
+type Spokes = direct | by_own_depots | by_shared_depots | in_parallel
+
+// Edges that lead from "hub" to places that receive those amounts, whose names begin with `side`.
+fn spokes_for(amounts: [Int], spokes: Spokes, side: Str) -> List<Edge> {
+  var edges = List<Edge>()
+  for group in amounts.chunks(if spokes is :by_shared_depots { 5 } else { 1 }) {
+    var from: Text = "hub"
+    if spokes is :by_own_depots | :by_shared_depots {
+      from = "{side} depot {edges.size}"
+      edges.push(link("hub", from, group.sum()))
+    }
+
+    for amount in group {
+      edges.push(
+        link(from, if spokes is :in_parallel { side } else { "{side} {edges.size}" }, amount)
+      )
+    }
+  }
+
+  edges
+}
+
+fn reversed(edges: [Edge]) -> List<Edge> { edges.map(edge => link(edge.to, edge.from, edge.total)) }
+
+// A hub whose suppliers all send about the same. Each customer gets up to `most`.
+fn busy_hub(
+  inward: Spokes,
+  outward: Spokes,
+  suppliers: Int,
+  customers: Int,
+  most: Int,
+) -> List<Edge> {
+  var rng = random.new(1)
+  orders = List.filled_by(customers, _ => 1 + rng.below(most))
+  whole = orders.sum()
+  supplies = List.filled_by(suppliers, at => (whole + at) / suppliers)
+  reversed(spokes_for(supplies, inward, "supplier")) + spokes_for(orders, outward, "customer")
+}
+
+// Routes start at the nodes that no edge enters, and end at those that none leaves.
+fn end_to_end(edges: [Edge]) -> Flow {
+  starts = Set.of(edges.map(edge => edge.from))
+  ends = Set.of(edges.map(edge => edge.to))
+  Flow.new(edges, starts.difference(ends).keys(), ends.difference(starts).keys())
+}
+
+// Both ways round, so that it's no use for a search to pick the better direction.
+fn with_mirror_image(edges: [Edge]) -> List<Edge> {
+  edges + edges.map(edge => link("far {edge.to}", "far {edge.from}", edge.total))
+}
+
+test "the work at a busy hub is in proportion to its edges, however its spokes are joined" {
+  edges =
+    busy_hub(each(Spokes.all), each(Spokes.all), suppliers: 500, customers: 3000, most: 1_000_000)
+  expect_quick_explanation(end_to_end(with_mirror_image(edges)), per_edge: 2us)
+}
+
+test "the work at a busy hub is in proportion to its edges, whatever their number and totals" {
+  customers = each(2000, 8000)
+  suppliers = customers / each(1, 10, 100)
+  edges = busy_hub(:direct, :direct, suppliers, customers, most: each(1, 1000, 1_000_000_000_000))
+  expect_quick_explanation(end_to_end(with_mirror_image(edges)), per_edge: 2us)
+}
+
+test "the work at several hubs in a row is in proportion to the flow's size plus the answer's" {
+  var journey = Journey { rng: random.new(1) }
+  for _ in 0..3 { journey.add_stages(1, lanes: each(300, 3000)) }
+  expect_quick_explanation(journey.flow(), per_edge: 2us)
+}
