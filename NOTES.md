@@ -2,7 +2,7 @@
 
 ## Open questions about the spec
 
-- **Is the order of tied paths worth a slow `explain` at a busy hub?** Here the order is kept. It depends on how wide every way on is, and each path through a hub changes that for all the wide ways in, which can take minutes (README.md, Speed). A search that works outward from each path's narrowest edge should avoid that at a hub. It would still take a widest path each time, but not the one that the rule for ties below names.
+None.
 
 ## What must always hold
 
@@ -14,6 +14,7 @@
 6. When I'm told how much must travel a stretch, no explanation sends less along it, and some explanation sends just that much.
 7. The certain stretches are all of those that every explanation contains, each as long as it can be.
 8. The names that I'm given for some edges are always a trip along just those edges.
+9. The same edges, sources and sinks always give the same explanation.
 
 ## Other rules
 
@@ -26,7 +27,7 @@
 - A negative total is reported before a node that's both a source and a sink, and that before any gaps. Only the first of either is named.
 - A gap is the inflow less the outflow. Gaps are listed in the order in which the edges first name their nodes.
 - Loops are taken out as they're met, following edges in the order given, and not widest first. Traffic both ways between two nodes is a loop, and so is a way back from a sink to a source.
-- Among paths of equal width, each step takes the way on that's widest from there. If those tie too, ending comes first, then the edge that was given first, and among sources, the one that the edges name first.
+- In a tie, a caller can rely on getting one of the widest paths, and the same one on every call and every run. Which one isn't promised. It may change if the edges are listed in another order, or in a later version, and then the later paths, their weights and their number may change too.
 - An edge that carries nothing is in no route and makes no loop. Nothing must travel a stretch that has one.
 - A loop anywhere in the flow rules out every question about stretches.
 - A certain stretch may be a single edge. Stretches with equal amounts are in the order of their edges' indexes.

@@ -37,7 +37,7 @@ demo/main.stet is a longer example. Build it with `stet build demo/main.stet -o 
 | Call | What it does |
 |-|-|
 | `Flow.new(edges, sources, sinks)` | Checks the totals. If they don't balance, it fails with `:unbalanced(report)`, which lists each such node with its inflow, outflow and gap. It also refuses a negative total, and a node that's both a source and a sink. |
-| `flow.explain()` | Takes out the loops, and then the widest path again and again. The result is short, but may not be the shortest. |
+| `flow.explain()` | Takes out the loops, and then the widest path again and again. The result is short, but may not be the shortest. Which of equally wide paths it takes isn't promised, but the same input always gives the same answer. |
 | `flow.must_travel(edges)` | The least that any explanation sends along those edges in a row. It fails with `HasLoop` if the flow has a loop. |
 | `flow.certain_stretches()` | The stretches that every explanation contains, each as long as it can be, with the largest amounts first. It fails with `HasLoop` too. |
 | `flow.nodes_along(edges)` | The names of the nodes that a route or a stretch passes. It panics if an index isn't an edge's, or the edges don't join. |
@@ -73,7 +73,8 @@ On a layered network, `explain` takes a second or two for 100,000 edges, and 11 
 **Checked on every call** of `explain`, as well as proved: each route is a real path or loop, and no flow is left over.
 
 **Only tested:**
-- Which loops are taken out, and which of equally wide paths comes first. Every route of random flows of up to 41 nodes is compared with a plain search.
+- Which loops are taken out. Those of random flows of up to 41 nodes are compared with a plain search.
+- That the same input gives the same explanation, even where paths tie. The compiler also checks that `Flow.new` and `explain` use no clock, random numbers or anything else outside their arguments.
 - The order of the certain stretches, on random flows of that size, and the order of the gaps, on examples.
 - Which `StretchError` is given and what it names, and the wording of every failure.
 - That the work of `certain_stretches` is in proportion to the flow and the answer, and that `edges_along` and `must_travel` don't slow down in a large flow, on many shapes of flow.

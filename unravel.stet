@@ -63,7 +63,8 @@ pub type Flow {
 // Checks that the totals balance. Routes may start only at `sources` and end only at `sinks`, and
 // every other node has to send just what it receives. All the nodes that don't balance are reported
 // together, in the order in which the edges first name them.
-pub fn Flow.new(edges: [Edge], sources: [Text], sinks: [Text]) -> Flow fails FlowError {
+pub fn Flow.new(edges: [Edge], sources: [Text], sinks: [Text]) -> Flow fails FlowError
+    uses nothing {
   claim never panics
   claim terminates
   claim succeeds == is_flow(edges, sources, sinks)
@@ -107,8 +108,9 @@ pub fn Flow.new(edges: [Edge], sources: [Text], sinks: [Text]) -> Flow fails Flo
 
 // Takes out loops until there are none, and then the widest path that's left until nothing is. So
 // the paths come widest first. This is one explanation of what may be many, and there may be a
-// shorter one.
-pub fn Flow.explain(self) -> Explanation {
+// shorter one. Which of equally wide paths is taken isn't promised, but it's the same on every
+// call.
+pub fn Flow.explain(self) -> Explanation uses nothing {
   claim never panics
   claim terminates
   claim @is_explained_by(result.paths, result.loops)

@@ -1,14 +1,18 @@
 import random
 import unravel { Edge, Explanation, Flow, Route }
 import ./model
-import ./samples { Shape, edges_of, flow_of, random_flow }
+import ./samples { Shape, edges_of, flow_of, parcel_flow, random_flow }
 
-// Writes the paths and then the loops, as in "sat=5 aba=2".
+fn written(flow: Flow, routes: [Route]) -> List<Text> {
+  routes.map(route => "{flow.nodes_along(route.edges).join("")}={route.weight}")
+}
+
+// Writes the paths and then the loops, as in "sat=5 aba=2". Paths that tie may come in any order,
+// so they're written alphabetically.
 fn routes_of(flow: Flow) -> Text {
-  explanation = flow.explain()
-  (explanation.paths + explanation.loops)
-    .map(route => "{flow.nodes_along(route.edges).join("")}={route.weight}")
-    .join(" ")
+  Explanation { paths, loops } = flow.explain()
+  ties = paths.chunks_by(path => path.weight)
+  (ties.flat_map(tied => written(flow, tied).sorted()) + written(flow, loops)).join(" ")
 }
 
 fn explained(edges: Str) -> Text { routes_of(flow_of(edges)) }
@@ -23,26 +27,33 @@ test explained {
   "s>a=7 s>b=3 a>m=7 b>m=3 m>c=4 m>d=6 c>t=4 d>t=6" => "samdt=6 sbmct=3 samct=1"
 }
 
+test "the README's flow has the README's paths" {
+  expect routes_of(parcel_flow()) == "porthubsouth=60 airporthubnorth=30 porthubnorth=10"
+}
+
 test "the widest path needn't begin with the heaviest edge" {
-  expect explained("s>a=6 a>t=3 a>b=3 b>t=3 s>c=4 c>t=4") == "sct=4 sat=3 sabt=3"
+  expect explained("s>a=6 a>t=3 a>b=3 b>t=3 s>c=4 c>t=4") == "sct=4 sabt=3 sat=3"
 }
 
-test "a tie goes to the edge that was given first" {
-  expect explained("s>b=2 s>a=2 a>t=2 b>t=2") == "sbt=2 sat=2"
+test "of two paths that tie, the same one comes first every time" {
+  edges = "s>b=2 s>a=2 a>t=2 b>t=2"
+  flow = flow_of(edges)
+  expect routes_of(flow) == "sat=2 sbt=2"
+  expect flow.explain() == flow.explain() and flow.explain() == flow_of(edges).explain()
 }
 
-test "in a tie, ending comes before going on" {
+test "a path that ends at a sink may tie with one that goes on" {
   flow = Flow.new(edges_of("s>t=4 t>u=2"), ["s"], ["u", "t"])
   expect routes_of(flow) == "st=2 stu=2"
 }
 
-test "of tied sources, the one that the edges name first is taken" {
+test "paths from different sources may tie" {
   flow = Flow.new(edges_of("x>b=0 a>t=2 c>t=2 b>t=2"), ["c", "a", "b"], ["t"])
-  expect routes_of(flow) == "bt=2 at=2 ct=2"
+  expect routes_of(flow) == "at=2 bt=2 ct=2"
 }
 
-test "of equally wide paths, each step takes the way on that's widest from there" {
-  expect explained("s>m=2 s>m=2 s>m=1 m>a=2 m>b=3 a>t=2 b>t=3") == "smbt=2 smat=2 smbt=1"
+test "paths may tie though one has a wider way on" {
+  expect explained("s>m=2 s>m=2 s>m=1 m>a=2 m>b=3 a>t=2 b>t=3") == "smat=2 smbt=2 smbt=1"
 }
 
 test "edges between the same nodes are kept apart" {
@@ -105,7 +116,9 @@ test "a few real routes add up to the totals, and each path is the widest left" 
   expect left.all(edge => edge.total == 0)
 }
 
-test "routes come in the order that a plain search finds them, in larger flows too" (seed: u64) {
+test "a plain search finds the same loops, and paths just as wide, in larger flows too" (
+  seed: u64,
+) {
   var rng = random.new(seed)
   flow = random_flow(edit rng, Shape {
     nodes: 2 + rng.below([6, 40][rng.below(2)]),
@@ -124,9 +137,16 @@ test "routes come in the order that a plain search finds them, in larger flows t
   expect model.first_loop(left) is none
 
   for path in paths {
-    expect model.widest_path(left) == path
+    expect nodes_of(left, path).size == path.edges.size + 1
+    expect path.weight == model.width(left, path.edges) and path.weight == model.widest(left)
     left = model.without(left, path)
   }
 
   expect left.all(edge => edge.total == 0)
+}
+
+test "the same input gives the same explanation, however many paths tie" (seed: u64) {
+  var rng = random.new(seed)
+  flow = random_flow(edit rng, Shape { nodes: 12, paths: 30, loops: rng.below(4), max_weight: 2 })
+  expect Flow.new(flow.edges, flow.sources, flow.sinks).explain() == flow.explain()
 }

@@ -78,28 +78,23 @@ pub fn first_loop(edges: [Edge]) -> Route? {
   }
 }
 
-// The widest path of a flow with no loops. Ways are tried in the order that NOTES.md gives for
-// ties, and a later one only wins if it's wider.
-pub fn widest_path(edges: [Edge]) -> Route {
-  var known = Map<Text, Route>(), best = Route { edges: [], weight: 0 }
+// The weight of the widest path of a flow with no loops.
+pub fn widest(edges: [Edge]) -> Int {
+  var known = Map<Text, Int>(), best = 0
   for node in node_names(edges) {
-    onward = widest_from(edges, node, edit known)
-    weight = min(surplus(edges, node), onward.weight)
-    if weight > best.weight { best = Route { edges: onward.edges, weight } }
+    best = max(best, min(surplus(edges, node), widest_from(edges, node, edit known)))
   }
 
   best
 }
 
-fn widest_from(edges: [Edge], node: Text, edit known: Map<Text, Route>) -> Route {
+fn widest_from(edges: [Edge], node: Text, edit known: Map<Text, Int>) -> Int {
   if known.get(node) is some(answer) { return answer }
 
-  var best = Route { edges: [], weight: max(-surplus(edges, node), 0) }
-  for step, edge in edges {
+  var best = max(-surplus(edges, node), 0)
+  for edge in edges {
     if edge.from != node or edge.total == 0 { continue }
-    onward = widest_from(edges, edge.to, edit known)
-    weight = min(edge.total, onward.weight)
-    if weight > best.weight { best = Route { edges: [step] + onward.edges, weight } }
+    best = max(best, min(edge.total, widest_from(edges, edge.to, edit known)))
   }
 
   known[node] = best
