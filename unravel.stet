@@ -160,20 +160,19 @@ fn peel_paths(edit books: Ledger, ranks: ProofOnly<List<Int>>) {
 
   var search = WidestSearch.new(books, ranks)
   while search.next(books) is some(steps) {
-    invariant identical(books.flow, old books.flow),
-      search.agrees_with(books),
-      search.round == books.paths.size
+    invariant identical(books.flow, old books.flow), search.agrees_with(books)
     invariant books.loops == old books.loops, books.flow.is_widest_first(books.paths, books.loops)
     invariant every at in 1..books.paths.size {
       books.paths[at - 1].weight >= books.paths[at].weight
     }
 
     invariant if books.paths.last() is some(last) { has_none_wider(books, last.weight) }
+    invariant books.paths.size <= books.left.size
     decreases books.left.size - books.paths.size
 
     spec before = books
     books.peel_path(steps)
-    proof outlasts_a_path(search, before, books)
+    proof outlasts_a_path(search, before, books, books.paths[before.paths.size].edges)
     prove has_none_wider(before, books.paths[before.paths.size].weight)
     proof took_the_widest(before, books)
   }

@@ -87,6 +87,7 @@ pub fn Ledger.peel_path(edit self, take steps: List<Int>) {
   proved require @can_carry(steps, 1), never_returns(@flow.network.links, steps)
   claim never panics
   claim identical(@flow, old @flow), @loops == old @loops, @follows(old self)
+  claim @differs_only_along(old steps, old self)
 
   // It gets all the weight that it can carry.
   claim @paths.size == old @paths.size + 1, (old @paths).is_prefix_of(@paths)
@@ -128,6 +129,17 @@ pub spec fn Ledger.follows(self, earlier: Ledger) -> Bool {
     and (every edge, amount in @left { amount <= earlier.left[edge] })
     and every node, amount in @surplus {
       min(earlier.surplus[node], 0) <= amount <= max(earlier.surplus[node], 0)
+    }
+}
+
+// Only the path's edges, and the surpluses at its two ends, may have changed.
+pub spec fn Ledger.differs_only_along(self, steps: [Int], earlier: Ledger) -> Bool {
+  links = @flow.network.links
+  (every edge, amount in @left { steps.has(edge) or earlier.left.get(edge) == amount })
+    and every node, amount in @surplus {
+      leaves(links, steps.first() else -1, node)
+        or enters(links, steps.last() else -1, node)
+        or earlier.surplus.get(node) == amount
     }
 }
 

@@ -1,30 +1,36 @@
 // Finds the widest path again and again, in a flow that has no loops.
 //
-// A node's *width* is the most that one path could still carry from it to a sink. Peeling a path
-// never makes a width greater, so one that was worked out earlier is still an upper bound. Each
-// node keeps its choices in a heap by those bounds, and a search only brings a choice up to date
-// when it's on top. At worst that's every edge, but usually it's a small part of the network.
+// Each edge is an *arc*. So is each source's way in from an imagined start, and each sink's way out
+// to an imagined finish, which have room for what the node has left to send or to receive. The arcs
+// are opened one at a time, widest first. The first that would complete a way from the start to the
+// finish is the narrowest arc of a widest path. Peeling that path only narrows its own arcs, so
+// they're the only ones that may have to close and wait for another turn.
+//
+// The search works outward from that narrowest arc, back to the start and onward to the finish. At
+// a hub, it needs just one way in or out that's wide enough, and doesn't compare them all.
 
-part widest_bounds
+part widest_cut
 
 import ../unravel { Route }
 import ./ledger { Ledger }
-import ./walks { is_open_walk, is_ranked, never_returns, only_descends }
+import ./walks { is_ranked, never_returns, only_descends }
+import ./ways { Arc, WaySearch }
 
-// One way to go on from a node.
-type Move =
-  | start_at(Size)  // Only the root has these, one for each source.
-  | follow(Size)
-  | stop
+type Candidate { room: Int, arc: Size }
 
-type Choice { bound: Int, move: Move }
-
+// An edge's arc has the edge's index. Then comes an arc for each node, in order.
 pub type WidestSearch {
-  // There's a heap for each node, and then one for the root, where every search begins.
-  choices: List<Heap<Choice>>,
-  // A node's top choice is exact in the round in which it was settled.
-  settled_in: List<Int>,
-  pub readonly round: Int = 0,
+  // The arcs that have room, and are waiting to be opened.
+  closed: Heap<Candidate>,
+  // The room on the arc whose turn came last. No open arc is narrower.
+  width: Int = Int.max_value(),
+  // These have the same arcs open. The second has them reversed, and its goal is the start.
+  onward: WaySearch,
+  back: WaySearch,
+  // The arcs of the last path, which its caller may have narrowed since.
+  proposed: List<Size> = [],
+  // Which nodes are on the start's side of a line that no open arc crosses to the finish's side.
+  cut: ProofOnly<List<Bool>>,
   // An order of the nodes that shows that there's no loop.
   pub readonly ranks: ProofOnly<List<Int>>,
 }
@@ -33,51 +39,61 @@ pub fn WidestSearch.new(books: Ledger, ranks: ProofOnly<List<Int>>) -> WidestSea
   proved require ranks.size == books.surplus.size,
     is_ranked(books.flow.network.links, books.left, ranks)
   claim never panics
-  claim result.agrees_with(books), result.round == 0
+  claim result.agrees_with(books)
 
-  network = books.flow.network
-  var choices = List<Heap<Choice>>(), starts = List<Move>()
-  for node, exits in network.exits {
-    invariant choices.size == node
-    invariant every each, heap in choices { has_every_move(heap, each, books) }
-    invariant every move in starts {
-      move is :start_at(source) and source < node and books.surplus[source] > 0
-    }
-
-    invariant every source in 0..node {
-      books.surplus[source] <= 0 or starts.has(:start_at(source))
-    }
-
-    var moves = exits.map(edge => Move.follow(edge))
-    if books.surplus[node] < 0 { moves.push(:stop) }
-    if books.surplus[node] > 0 { starts.push(:start_at(node)) }
-    choices.push(unexplored(moves))
+  start = books.surplus.size
+  finish = start + 1
+  nodes = start + 2
+  arcs = arcs_of(books)
+  reversed = arcs.map(arc => Arc { from: arc.to, to: arc.from })
+  all = List.filled_by(arcs.size, arc => Candidate { room: room_on(arc, books), arc })
+  WidestSearch {
+    closed: Heap.of(all.filter(candidate => candidate.room > 0), is_better),
+    onward: WaySearch.new(
+      arcs,
+      nodes,
+      finish,
+      proof_only(ranks.map(rank => rank + 1) + [finish, 0]),
+    ),
+    back: WaySearch.new(
+      reversed,
+      nodes,
+      start,
+      proof_only(ranks.map(rank => start - rank) + [0, finish]),
+    ),
+    cut: proof_only(ranks.map(_ => false) + [true, false]),
+    ranks,
   }
-
-  choices.push(unexplored(starts))
-  WidestSearch { choices, settled_in: List.filled(choices.size, 0), ranks }
 }
 
-// No path is wider than an Int, since it has an edge.
-fn unexplored(moves: [Move]) -> Heap<Choice> {
-  claim is_heap(result.items(), is_better)
-  claim every choice in result.items() {
-    choice.bound == Int.max_value() and moves.has(choice.move)
-  }
+// The start and the finish are numbered after the real nodes.
+fn arcs_of(books: Ledger) -> List<Arc> {
+  claim never panics
+  claim are_arcs_of(result, books)
 
-  claim every move in moves { offers(result, move, Int.max_value()) }
+  start = books.surplus.size
+  ends = List.filled_by(start, node => {
+    if books.surplus[node] > 0 {
+      Arc { from: start, to: node }
+    } else {
+      Arc { from: node, to: start + 1 }
+    }
+  })
 
-  Heap.of(moves.map(move => Choice { bound: Int.max_value(), move }), is_better)
+  books.flow.network.links.map(link => Arc { from: link.from, to: link.to }) + ends
 }
 
-// Returns the widest path that's left in the ledger, or none if no source has more to send.
+// Returns the widest path that's left in the ledger, or none if no source has more to send. Between
+// calls, the ledger may change only by peeling that path.
 pub fn WidestSearch.next(edit self, books: Ledger) -> List<Int>? {
-  proved require @agrees_with(books), @round < Int.max_value()
+  proved require @agrees_with(books)
   claim never panics
   claim terminates
-  claim @agrees_with(books), @round == old @round + 1, @ranks == old @ranks
+  claim @agrees_with(books), @ranks == old @ranks
   claim if result is some(steps) {
-    books.can_carry(steps, 1) and never_returns(books.flow.network.links, steps)
+    books.can_carry(steps, 1)
+      and never_returns(books.flow.network.links, steps)
+      and @has_proposed(steps, books)
   }
 
   claim every other: Route {
@@ -86,141 +102,108 @@ pub fn WidestSearch.next(edit self, books: Ledger) -> List<Int>? {
     }
   }
 
-  root = @choices.size - 1
-  @round += 1
-  @settle(root, books)
-  prove every other: Route {
-    if books.can_carry(other.edges, other.weight) { other.weight <= @width(root) }
-  } by {
-    is_within_width(self, books, other.edges, other.weight)
+  @close_narrowed(books)
+  while @take_turn(books) is some(arc) {
+    invariant @keeps_track(books, []), @proposed.is_empty(), @ranks == old @ranks
+    decreases @closed.size
+
+    if @way_through(arc, books) is some(way) {
+      proof is_a_path(self, books, arc, way)
+      steps = way[1..way.size - 1].map(step => Int(step))
+      @proposed = way
+      return steps
+    }
+
+    @open(arc, books)
   }
 
-  @follow_tops(books)
+  none
 }
 
-// The path that the top choices make, once the root is settled.
-fn WidestSearch.follow_tops(self, books: Ledger) -> List<Int>? {
-  spec links = books.flow.network.links
-  spec width = @width(books.surplus.size)
-
-  proved require @agrees_with(books),
-    @keeps_settled(books),
-    @settled_in[books.surplus.size] == @round
+// Makes the arcs of the last path wait for another turn, unless they're still wider than it was.
+fn WidestSearch.close_narrowed(edit self, books: Ledger) {
+  proved require @agrees_with(books)
   claim never panics
   claim terminates
-  claim if result is some(steps) {
-    books.can_carry(steps, width) and never_returns(links, steps)
+  claim @keeps_track(books, []), @proposed.is_empty(), @ranks == old @ranks
+
+  proposed = replace(edit @proposed, [])
+  for at, arc in proposed {
+    invariant @keeps_track(books, proposed[at..]), @proposed.is_empty(), @ranks == old @ranks
+
+    room = room_on(arc, books)
+    if room > @width { continue }
+    @onward.close(arc)
+    @back.close(arc)
+    if room > 0 { @closed.push(Candidate { room, arc }, is_better) }
+  }
+}
+
+// Takes the widest arc that's waiting. No path is wider than that.
+fn WidestSearch.take_turn(edit self, books: Ledger) -> Size? {
+  proved require @keeps_track(books, [])
+  claim never panics
+  claim @proposed == old @proposed, @ranks == old @ranks
+  claim if result is some(arc) {
+    @is_turn_of(arc, books) and @closed.size < old @closed.size
   } else {
-    width == 0
+    @keeps_track(books, [])
   }
 
-  root = @choices.size - 1
-  var steps = List<Int>(), node = root
-  loop {
-    invariant 0 <= node <= root, @settled_in[node] == @round, @width(node) >= width
-    invariant if node == root {
-      steps.is_empty()
-    } else {
-      width > 0 and leads_to(node, steps, width, books)
-    }
-
-    decreases @rank(node)
-
-    proof if not steps.is_empty() { only_descends(links, books.left, @ranks, steps) }
-    move = (try @choices[node].peek()).move
-    if move is :follow(edge) { steps.push(edge) }
-    node = destination(move, books) else return steps
+  claim every other: Route {
+    if books.can_carry(other.edges, other.weight) { result is not none and other.weight <= @width }
   }
+
+  prove every other: Route {
+    if books.can_carry(other.edges, other.weight) { @has_waiting(other.weight) }
+  } by {
+    crosses_the_cut(self, books, other.edges, other.weight)
+  }
+
+  Candidate { room, arc } = try @closed.pop(is_better)
+  @width = room
+  arc
 }
 
-// Makes the node's top choice exact, and so those of the nodes that it leads through. The stack is
-// a list, since a path may be longer than recursion allows.
-fn WidestSearch.settle(edit self, first: Size, books: Ledger) {
-  proved require @agrees_with(books),
-    first < @choices.size,
-    every round in @settled_in { round < @round }
+// Returns a way from the start to the finish by that arc, whose other arcs are all open.
+fn WidestSearch.way_through(edit self, arc: Size, books: Ledger) -> List<Size>? {
+  proved require @is_turn_of(arc, books)
   claim never panics
   claim terminates
-  claim @agrees_with(books), @keeps_settled(books), @round == old @round, @ranks == old @ranks
-  claim @settled_in[first] == @round
+  claim @is_turn_of(arc, books),
+    identical(self, WidestSearch { ..old self, onward: @onward, back: @back })
+  claim if result is some(way) { @is_way_through(arc, way) } else { @is_cut_off(arc) }
 
-  var waiting: List<Size> = [first]
-  while waiting.last() is some(node) {
-    invariant @round == old @round, @ranks == old @ranks, @agrees_with(books), @keeps_settled(books)
-    invariant every each in waiting { each < @choices.size and @settled_in[each] != @round }
-    invariant every at in 0..waiting.size {
-      every earlier in 0..at { @rank(waiting[at]) < @rank(waiting[earlier]) }
-    }
-
-    invariant if waiting.is_empty() { @settled_in[first] == @round } else { waiting[0] == first }
-    decreases (
-      @settled_in.count(round => round != @round),
-      @choices.sum(heap => all_bounds(heap)),
-      @rank(waiting.last() else 0),
-    )
-
-    if @choices[node].peek() is some(top) {
-      move = top.move
-      next = destination(move, books)
-      onward = if next is some(to) { @bound_of(to) } else { Int.max_value() }
-      bound = Int(min(room_for(move, node, books), i128(onward)))
-      if bound < top.bound {
-        spec before = self
-        lower_top(edit @choices[node], Choice { bound, move })
-        proof still_agrees(before, self, books, node, bound)
-        continue
-      }
-
-      if next is some(to) and @settled_in[to] != @round {
-        waiting.push(to)
-        continue
-      }
-    }
-
-    @settled_in[node] = @round
-    waiting.pop()
-  }
+  Arc { from, to } = @onward.arcs[arc]
+  if @back.is_dead_end(from) { return none }
+  after = try @onward.way_from(to)
+  before = try @back.way_from(from)
+  before.reversed() + [arc] + after
 }
 
-// Gives the top choice a lower bound, and drops it if that's 0.
-fn lower_top(edit heap: Heap<Choice>, lowered: Choice) {
-  proved require is_heap(heap.items(), is_better),
-    heap.size > 0,
-    every choice in heap.items() { choice.bound > 0 }
-  proved require lowered.move == heap.items()[0].move, 0 <= lowered.bound < heap.items()[0].bound
+fn WidestSearch.open(edit self, arc: Size, books: Ledger) {
+  proved require @is_turn_of(arc, books), @is_cut_off(arc)
   claim never panics
-  claim is_lowered(old heap, heap, lowered.bound), all_bounds(heap) < all_bounds(old heap)
+  claim terminates
+  claim @keeps_track(books, []), @closed.size == old @closed.size
+  claim @proposed == old @proposed, @ranks == old @ranks
 
-  if lowered.bound == 0 { heap.pop(is_better) } else { heap.replace_first(lowered, is_better) }
+  @cut = proof_only(@cut_with(arc))
+  @onward.open(arc)
+  @back.open(arc)
 }
 
-fn WidestSearch.bound_of(self, node: Size) -> Int { @choices[node].peek()?.bound else 0 }
+// No path is wider than an Int, since it has an edge.
+fn room_on(arc: Size, books: Ledger) -> Int {
+  proved require arc < books.left.size + books.surplus.size
+  claim never panics
+  claim result == room(arc, books)
 
-fn destination(move: Move, books: Ledger) -> Size? {
-  match move {
-    :start_at(source) => source
-    :follow(edge) => books.flow.network.links[edge].to
-    :stop => none
-  }
-}
-
-// How much more can make this move from this node.
-fn room_for(move: Move, node: Size, books: Ledger) -> i128 {
-  match move {
-    :start_at(source) => books.surplus[source]
-    :follow(edge) => books.left[edge]
-    :stop => -books.surplus[node]
-  }
+  if arc < books.left.size { return books.left[arc] }
+  Int(min(books.surplus[arc - books.left.size].abs(), i128(Int.max_value())))
 }
 
 // Ties are broken by a fixed order, so that the answer doesn't depend on how the heap works.
-fn is_better(a: Choice, b: Choice) -> Bool {
-  a.bound > b.bound or (a.bound == b.bound and tie_order(a.move) < tie_order(b.move))
-}
-
-fn tie_order(move: Move) -> Int {
-  match move {
-    :stop => -1
-    :start_at(number) | :follow(number) => number
-  }
+fn is_better(a: Candidate, b: Candidate) -> Bool {
+  a.room > b.room or (a.room == b.room and a.arc < b.arc)
 }

@@ -29,7 +29,7 @@ fn hub(spokes: Int) -> List<Edge> {
   edges
 }
 
-// The search's worst case. Each path narrows the hub, and so changes the width of every way in.
+// A hub with wide ways in, and many narrow ways out that all differ in size.
 fn funnel(ways_in: Int, ways_out: Int) -> List<Edge> {
   var edges = List.filled_by(ways_out, at => link("hub", "t", (at + 1) * ways_in))
   for _ in 0..ways_in { edges.push(link("s", "hub", ways_out * (ways_out + 1) / 2)) }
@@ -195,6 +195,7 @@ fn main() {
   run("chain", chain(1_000_000))
   run("hub", hub(100_000))
   run("funnel", funnel(300, 30_000))
+  run("large funnel", funnel(100_000, 900_000))
   run("trunk", trunk(100_000))
   run("wide layers", layers(20, 1000, 50_000, false))
   run("deep layers", layers(200, 20, 2000, false))
@@ -204,8 +205,7 @@ fn main() {
   run_hubs("collections", deliveries("").reversed(), ["c98371"])
   run_hubs("both", deliveries("").beside(deliveries("far ").reversed()), ["c98371", "far c98371"])
 
-  // These are beyond `explain`, which listing the stretches mustn't depend on.
-  Console.print("large funnel and forks:")
-  run_stretches("large funnel", Flow.new(funnel(100_000, 900_000), ["s"], ["t"]))
+  // This is beyond `explain`, which listing the stretches mustn't depend on.
+  Console.print("forks:")
   run_stretches("forks", Flow.new(forks(300_000), ["s"], ["t"]))
 }
