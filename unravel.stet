@@ -160,6 +160,7 @@ fn peel_paths(edit books: Ledger, ranks: ProofOnly<List<Int>>) {
 
   var search = WidestSearch.new(books, ranks)
   while search.next(books) is some(steps) {
+    // The search is up to date, and the paths so far are as claimed.
     invariant identical(books.flow, old books.flow), search.agrees_with(books)
     invariant books.loops == old books.loops, books.flow.is_widest_first(books.paths, books.loops)
     invariant every at in 1..books.paths.size {
@@ -173,7 +174,6 @@ fn peel_paths(edit books: Ledger, ranks: ProofOnly<List<Int>>) {
     spec before = books
     books.peel_path(steps)
     proof outlasts_a_path(search, before, books, books.paths[before.paths.size].edges)
-    prove has_none_wider(before, books.paths[before.paths.size].weight)
     proof took_the_widest(before, books)
   }
 

@@ -62,7 +62,6 @@ pub fn WaySearch.open(edit self, arc: Size) {
 
   var waking: List<Size> = [arc]
   while waking.pop() is some(next) {
-    invariant @has_graph_of(old self), @is_open == (old @is_open).with_item_at(arc, true)
     invariant @is_sound_but_for(waking)
     decreases (@exits.count(exits => exits.is_empty()), waking.size)
 

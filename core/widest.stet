@@ -104,7 +104,6 @@ pub fn WidestSearch.next(edit self, books: Ledger) -> List<Int>? {
 
   @close_narrowed(books)
   while @take_turn(books) is some(arc) {
-    invariant @keeps_track(books, []), @proposed.is_empty(), @ranks == old @ranks
     decreases @closed.size
 
     if @way_through(arc, books) is some(way) {

@@ -175,6 +175,8 @@ pub proof fn outlasts_a_path(search: WidestSearch, before: Ledger, after: Ledger
   prove search.mirrors(after)
 }
 
+// If none of a path's arcs were waiting, the finish would be inside the cut. They're its source's
+// arc, its edges and its sink's arc.
 proof fn crosses_the_cut(search: WidestSearch, books: Ledger, steps: [Int], weight: Int) {
   require search.keeps_track(books, []), books.can_carry(steps, weight)
   claim search.has_waiting(weight)
