@@ -51,9 +51,12 @@ Routes and stretches refer to edges by their indexes in your list. Edges may be 
 
 `Flow.new` takes up to a second for a million edges. `certain_stretches` takes time in proportion to the number of edges plus the length of its answer, apart from sorting it, and 0.4 s for a million short stretches. `must_travel` and `edges_along` only look at the edges or nodes that you give them.
 
-On a layered network, `explain` takes a second or two for 100,000 edges, and 11 s for a million. Two shapes cost much more:
-- **A hub with many wide ways in, and many narrow ways out that differ in size.** At worst, each path costs a look at every edge. With 10,000 suppliers and 100,000 customers, it takes about a minute if each customer gets up to a million, and a second if each gets up to a thousand. If you reverse every edge and swap the sources with the sinks, it takes under a second, and you can read the routes backward.
-- **Many paths that share a long way.** Each path lists all its edges, so 10,000 paths of 10,000 edges take 8 s and 1.3 GB.
+`explain` is quick at a busy hub, whichever way its traffic goes, and its time there grows about in proportion to the edges. It takes 0.2 s for 10,000 suppliers and 100,000 customers, and 0.5 s for twice as many. Finding the loops costs no more than the flow's size plus the loops' lengths.
+
+Elsewhere, one path can cost a search of much of the network. These shapes are known to be slow:
+- **A large mesh, where paths keep crossing.** With 20 layers, it takes about a second for 100,000 edges, and 19 s for a million. With 200,000 edges, a square grid takes 8 s, and 2,000 narrow layers take 13 s.
+- **Two hubs with many wide links between them,** if the totals into the first and out of the second keep taking turns to be the largest. With 100,000 suppliers, 10,000 links and 100,000 customers, that takes about 5 s, against 1 s with random totals.
+- **Many paths that share a long way.** Each path lists all its edges, so 10,000 paths of 10,000 edges take 3 s and 0.8 GB.
 
 ## How sure you can be
 
@@ -78,5 +81,6 @@ On a layered network, `explain` takes a second or two for 100,000 edges, and 11 
 - The order of the certain stretches, on random flows of that size, and the order of the gaps, on examples.
 - Which `StretchError` is given and what it names, and the wording of every failure.
 - That the work of `certain_stretches` is in proportion to the flow and the answer, and that `edges_along` and `must_travel` don't slow down in a large flow, on many shapes of flow.
+- That the work of `explain` is in proportion to the flow and the answer when it finds loops, and at busy hubs, on many shapes of each.
 
 The tests also compare small random flows with a model that tries every path and every explanation, and test/large.stet runs flows of up to a million edges.

@@ -2,7 +2,7 @@
 //
 // Closing an arc does no work until a search meets it. A node that turns out to have no way on is a
 // *dead end*, and an arc that's found to lead there is parked until the node has an exit again. So
-// a change at a hub only costs a look at the arcs that a search has used since the last one.
+// a change at a hub only costs a look at the arcs that were opened or tried since the last one.
 
 pub data Arc { from: Size, to: Size }
 
