@@ -11,10 +11,11 @@ None.
 3. Every node that doesn't balance is reported with its gap. Nothing is invented to hide it, and totals that balance aren't refused.
 4. Every route could really be traveled. A path leads from a source to a sink, a loop comes back to its start, and each carries something.
 5. Once the loops are out, each path is the widest one that's left.
-6. When I'm told how much must travel a stretch, no explanation sends less along it, and some explanation sends just that much.
-7. The certain stretches are all of those that every explanation contains, each as long as it can be.
+6. With loops or without, when I'm told how much must travel a stretch, no explanation sends less along it, and some explanation sends just that much.
+7. The certain stretches are all of those that have no edge twice and that every explanation contains, each as long as it can be. Every listed amount is what must travel that stretch. Whatever is certain is part of a listed stretch, reading a listed loop as a ring, and no loop is listed twice.
 8. The names that I'm given for some edges are always a trip along just those edges.
 9. The same edges, sources and sinks always give the same explanation.
+10. For a flow with no loops, the answers about stretches are those that paths alone would give. Allowing for loops changes none of them.
 
 ## Other rules
 
@@ -29,6 +30,9 @@ None.
 - Loops are taken out as they're met, following edges in the order given, and not widest first. Traffic both ways between two nodes is a loop, and so is a way back from a sink to a source.
 - In a tie, a caller can rely on getting one of the widest paths, and the same one on every call and every run. Which one isn't promised. It may change if the edges are listed in another order, or in a later version, and then the later paths, their weights and their number may change too.
 - An edge that carries nothing is in no route and makes no loop. Nothing must travel a stretch that has one.
-- A loop anywhere in the flow rules out every question about stretches.
+- For the questions about stretches, an explanation is any set of trips and round trips, with whole positive weights, that adds up to every total. A trip leads from a source to a sink. A round trip ends where it began, needn't meet any trip, and has no start, so a stretch may run across any point of it. Both may repeat nodes and edges, and amounts count passes.
+- A stretch may pass a node twice, end where it began, or be an edge from a node to itself. `must_travel` first refuses no edges, an unknown edge and edges that don't join. Then it answers 0 if an edge carries nothing. Only then does it refuse a stretch that has an edge twice, naming the first edge to be met a second time.
+- A loop that's certain the whole way round from several starts is listed from the one with the largest amount, and in a tie, from the one whose edge has the lowest index. Loops that use different parallel edges are different loops.
+- Part of a listed loop is listed too if it can't be made longer. That happens when it runs across the loop's listed start, and isn't part of a whole way round that's certain.
 - A certain stretch may be a single edge. Stretches with equal amounts are in the order of their edges' indexes.
 - Passing `nodes_along` an index that isn't an edge's, or an edge that doesn't start where the one before it ended, is the caller's bug, and panics. `must_travel` fails instead. For `nodes_along`, no edges give no names, and an edge that carries nothing still joins.
