@@ -74,6 +74,22 @@ pub spec fn Flow.is_walk(self, steps: [Int]) -> Bool {
     and every at in 1..steps.size { @edges[steps[at - 1]].to == @edges[steps[at]].from }
 }
 
+pub spec fn Flow.carries_flow(self, steps: [Int]) -> Bool {
+  @is_walk(steps) and every step in steps { @edges[step].total > 0 }
+}
+
+// A walk that has no edge twice.
+pub spec fn Flow.is_stretch(self, steps: [Int]) -> Bool {
+  @is_walk(steps) and steps.all_distinct(step => step)
+}
+
+// It's the first edge to be met a second time.
+pub spec fn is_first_repeat(edge: Int, steps: [Int]) -> Bool {
+  any at, step in steps {
+    step == edge and steps[..at].has(edge) and steps[..at].all_distinct(each => each)
+  }
+}
+
 // A walk that never leaves the same node twice.
 pub spec fn Flow.is_simple_walk(self, steps: [Int]) -> Bool {
   @is_walk(steps) and every at in 0..steps.size {

@@ -21,6 +21,7 @@ pub type StretchError =
   | too_short
   | unknown_edge(Int)
   | not_joined(Int, Int)
+  | repeated_edge(Int)  // It holds the first edge to be met a second time.
   | no_edge_between(Text, Text)
   | several_edges_between(Text, Text)  // Give such a stretch by its edges, to say which is meant.
 
@@ -50,16 +51,17 @@ pub fn Flow.edges_along(self, nodes: [Text]) -> List<Int> fails StretchError {
 }
 
 // How much must travel the whole stretch, whichever explanation is true. It's 0 if some explanation
-// does without the stretch.
-pub fn Flow.must_travel(self, steps: [Int]) -> Int fails HasLoop | StretchError {
+// does without the stretch. It counts passes, so one traveler who comes by three times counts 3. A
+// stretch can't have an edge twice, unless one of its edges carries nothing.
+pub fn Flow.must_travel(self, steps: [Int]) -> Int fails StretchError {
   claim never panics
   claim terminates
-  claim succeeds == (not @has_loop() and @is_walk(steps))
-  claim (fails HasLoop(_)) == @has_loop()
-  claim if fails HasLoop(found) { @has_loop_through(found.nodes) }
+  claim succeeds == (@is_stretch(steps) or (@is_walk(steps) and not @carries_flow(steps)))
+  claim if not @has_loop() { succeeds == @is_walk(steps) }
+  claim (fails :repeated_edge(_)) == (@carries_flow(steps) and not @is_stretch(steps))
+  claim if fails :repeated_edge(edge) { is_first_repeat(edge, steps) }
   claim if succeeds { result == max(@excess(steps), 0) }
 
-  @refuse_loops()
   if steps.is_empty() { fail StretchError.too_short }
   if steps.first_where(step => not 0 <= step < @edges.size) is some(step) {
     fail StretchError.unknown_edge(step)
@@ -71,6 +73,11 @@ pub fn Flow.must_travel(self, steps: [Int]) -> Int fails HasLoop | StretchError 
     }
   }
 
+  // It takes a loop to come back to an edge, if they all carry flow.
+  if @first_loop is not none and steps.all(step => @edges[step].total > 0) {
+    if first_repeat(steps) is some(edge) { fail StretchError.repeated_edge(edge) }
+  }
+
   var staying = @edges[steps[0]].total
   for at in 1..steps.size {
     invariant staying == max(@excess(steps[..at]), 0)
@@ -80,6 +87,16 @@ pub fn Flow.must_travel(self, steps: [Int]) -> Int fails HasLoop | StretchError 
   }
 
   staying
+}
+
+fn first_repeat(steps: [Int]) -> Int? {
+  var met = Set<Int>()
+  for step in steps {
+    if met.has(step) { return step }
+    met.add(step)
+  }
+
+  none
 }
 
 // The stretches that every explanation contains, and that can't be made longer at either end. Those
@@ -189,6 +206,7 @@ StretchError is Shown {
       :too_short => "a stretch needs at least one edge"
       :unknown_edge(index) => "there's no edge {index}"
       :not_joined(first, second) => "edge {second} doesn't start where edge {first} ends"
+      :repeated_edge(index) => "edge {index} is in the stretch more than once"
       :no_edge_between(from, to) => "no edge leads from \"{from}\" to \"{to}\""
       :several_edges_between(from, to) => "more than one edge leads from \"{from}\" to \"{to}\""
     }

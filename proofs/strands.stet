@@ -40,10 +40,6 @@ spec fn Flow.stops_after(self, steps: [Int], widest: [Widest]) -> Bool {
   @excess(steps) <= @network.traffic(node) - @network.links[edge].total
 }
 
-spec fn Flow.carries_flow(self, steps: [Int]) -> Bool {
-  @is_walk(steps) and every step in steps { @edges[step].total > 0 }
-}
-
 // What all of the argument supposes.
 spec fn Flow.has_strands(self, widest: [Widest]) -> Bool {
   @first_loop is none and are_widest(widest, @network, @edges.size)

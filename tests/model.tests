@@ -140,3 +140,78 @@ fn least_sent_along(
   known[totals] = least
   least
 }
+
+// A trip or a round trip of weight 1, by how often it passes each edge and each stretch.
+data Passes { edges: List<Int>, stretches: List<Int> }
+
+// Like `least_sent`, for any flow. This tries every way to split the totals into trips and round
+// trips of weight 1, which may repeat nodes and edges, and it counts passes.
+pub fn least_passes(edges: [Edge]) -> Map<List<Int>, Int> {
+  all = walks(edges)
+  var routes = Set<Passes>(), known = Map<List<Int>, List<Int>?>()
+  add_routes(edges, [], all, edit routes)
+  least = least_passes_along(edges, routes.keys(), all.size, edit known)
+    else panic("totals that balance have an explanation")
+  Map.of_pairs(List.filled_by(all.size, at => (copy all[at], least[at])))
+}
+
+// Adds each trip and round trip that begins with the walk, and that the totals have room for.
+fn add_routes(edges: [Edge], walk: [Int], all: [List<Int>], edit routes: Set<Passes>) {
+  for step, edge in edges {
+    if walk.count(each => each == step) == edge.total { continue }
+    if not walk.is_empty() and edge.from != end_of(edges, walk) { continue }
+
+    longer = walk + [step]
+    start = start_of(edges, longer)
+    is_round = start == edge.to
+    if is_round or (surplus(edges, start) > 0 and surplus(edges, edge.to) < 0) {
+      routes.add(Passes {
+        edges: List.filled_by(edges.size, each => passes(longer, is_round, [each])),
+        stretches: all.map(stretch => passes(longer, is_round, stretch)),
+      })
+    }
+
+    add_routes(edges, longer, all, edit routes)
+  }
+}
+
+// How many times the route travels the stretch, which may run across any point of a round trip.
+fn passes(route: [Int], is_round: Bool, stretch: [Int]) -> Int {
+  var count = 0
+  for start in 0..route.size {
+    if not is_round and start + stretch.size > route.size { break }
+    count += Int(every at, step in stretch { route[(start + at) % route.size] == step })
+  }
+
+  count
+}
+
+// It's none if no routes add up to what's left.
+fn least_passes_along(
+  left: [Edge],
+  routes: [Passes],
+  stretch_count: Int,
+  edit known: Map<List<Int>, List<Int>?>,
+) -> List<Int>? {
+  totals = left.map(edge => edge.total)
+  if known.get(totals) is some(answer) { return answer }
+
+  needed = totals.find_where(total => total > 0) else return List.filled(stretch_count, 0)
+  var least: List<Int>? = none
+  for route in routes {
+    if route.edges[needed] == 0 or any step, total in totals { route.edges[step] > total } {
+      continue
+    }
+
+    after =
+      List.filled_by(left.size, at => Edge { ..left[at], total: totals[at] - route.edges[at] })
+    rest = least_passes_along(after, routes, stretch_count, edit known) else continue
+    least = List.filled_by(stretch_count, at => {
+      sent = rest[at] + route.stretches[at]
+      if least is some(others) { min(others[at], sent) } else { sent }
+    })
+  }
+
+  known[totals] = least
+  least
+}

@@ -37,8 +37,8 @@ test "an amount is exact where a node passes more than fits in an Int" {
   expect flow.must_travel([0, 2]) == most - 5 and flow.must_travel([1, 3]) == 0
 }
 
-test "a loop anywhere in the flow is refused, unless it carries nothing" {
-  expect flow_of("s>t=5 a>b=1 b>a=1").must_travel([0]) fails HasLoop { nodes: ["a", "b", "a"] }
+test "a loop changes nothing if it's elsewhere in the flow, or carries nothing" {
+  expect flow_of("s>t=5 a>b=1 b>a=1").must_travel([0]) == 5
   expect flow_of("s>t=5 t>s=0").must_travel([0]) == 5
   expect flow_of("s>t=5 t>s=0").must_travel([0, 1, 0]) == 0
 }
@@ -48,11 +48,11 @@ fn refusal(edges: Str, steps: [Int]) -> Text {
 }
 
 test refusal {
-  "s>t=1", []           => "a stretch needs at least one edge"
-  "s>t=1", [1]          => "there's no edge 1"
-  "s>t=1", [0, -1]      => "there's no edge -1"
-  "s>a=1 a>t=1", [1, 0] => "edge 0 doesn't start where edge 1 ends"
-  "a>b=1 b>a=1", [0]    => "stretches need a flow with no loops, and this one has a > b > a"
+  "s>t=1", []              => "a stretch needs at least one edge"
+  "s>t=1", [1]             => "there's no edge 1"
+  "s>t=1", [0, -1]         => "there's no edge -1"
+  "s>a=1 a>t=1", [1, 0]    => "edge 0 doesn't start where edge 1 ends"
+  "a>b=1 b>a=1", [0, 1, 0] => "edge 0 is in the stretch more than once"
 }
 
 fn looked_up(nodes: Str) -> Text {

@@ -1,0 +1,91 @@
+// Stretches in flows that have loops.
+
+import random
+import unravel { Flow }
+import ./model
+import ./samples { Shape, edges_of, flow_of, parcel_flow, parcels, random_flow }
+
+// One visitor in a thousand goes back a page.
+fn shop() -> Flow {
+  edges = edges_of(
+    "ad>home=701 home>item=701 item>cart=700 cart>paid=700 search>item=200 item>left=200 "
+      + "search>home=100 home>left=101 item>home=1"
+  )
+  Flow.new(edges, ["ad", "search"], ["paid", "left"])
+}
+
+const going_back = "s>a=1 a>b=4 b>a=3 b>t=1"
+const reloading = "s>a=5 a>a=2 a>t=5"
+const roundabout = "a>b=4 b>c=4 c>a=4 s>b=1 b>t=1"
+
+fn shuttles() -> Flow { Flow.new(edges_of("a>b=3 a>b=2 b>a=5"), [], []) }
+
+test "one visitor who goes back leaves most of the answer standing" {
+  flow = shop()
+  expect flow.must_travel(flow.edges_along(["home", "item", "cart", "paid"])) == 500
+  expect flow.must_travel(flow.edges_along(["home", "item", "home"])) == 0
+}
+
+fn must_travel(edges: Str, nodes: Str) -> Int {
+  flow = flow_of(edges)
+  flow.must_travel(flow.edges_along(nodes.char_list().map(letter => "{letter}")))
+}
+
+test must_travel {
+  going_back, "aba"  => 3
+  going_back, "bab"  => 3
+  going_back, "saba" => 0
+  reloading, "saa"   => 0
+  reloading, "aa"    => 2
+  roundabout, "bcab" => 4
+  roundabout, "abca" => 3
+  roundabout, "cabc" => 3
+}
+
+test "a path of the explanation needn't be certain, even if it's the only one" {
+  flow = flow_of(going_back)
+  expect flow.explain().paths.map(path => copy path.edges) == [[0, 1, 3]]
+  expect flow.must_travel([0, 1, 3]) == 0
+}
+
+test "a flow that only circulates has stretches too" {
+  expect shuttles().must_travel([2, 0]) == 3 and shuttles().must_travel([0, 2, 1]) == 0
+}
+
+test "a stretch with an edge twice is refused, naming the first to be met a second time" {
+  expect flow_of(going_back).must_travel([1, 2, 1]) fails :repeated_edge(1)
+  expect flow_of(going_back).must_travel([0, 1, 2, 1, 2]) fails :repeated_edge(1)
+  expect flow_of(reloading).must_travel([1, 1]) fails :repeated_edge(1)
+  expect shuttles().must_travel([0, 2, 1, 2, 0]) fails :repeated_edge(2)
+}
+
+test "the other refusals, and an edge that carries nothing, come before a repeated edge" {
+  expect flow_of(going_back).must_travel([]) fails :too_short
+  expect flow_of(going_back).must_travel([1, 2, 1, 4]) fails :unknown_edge(4)
+  expect flow_of(going_back).must_travel([1, 1]) fails :not_joined(1, 1)
+  expect flow_of("{going_back} b>t=0").must_travel([1, 2, 1, 4, 0]) fails :not_joined(4, 0)
+  expect flow_of("{going_back} b>t=0").must_travel([1, 2, 1, 4]) == 0
+
+  flow = parcel_flow("{parcels} north>hub=0")
+  expect flow.must_travel([0, 3]) == 30 and flow.must_travel([2, 4, 2]) == 0
+}
+
+// The model tries every order in which the traffic could pass, so there can't be much of it.
+fn small_flow(seed: u64) -> Flow {
+  var rng = random.new(seed)
+  loop {
+    flow = random_flow(edit rng, Shape {
+      nodes: 2 + rng.below(5),
+      paths: rng.below(3),
+      loops: 1 + rng.below(2),
+      max_weight: 3,
+    })
+
+    if flow.edges.sum(edge => edge.total) <= 11 { return flow }
+  }
+}
+
+test "what must travel a stretch is the fewest passes that any explanation makes" (seed: u64) {
+  flow = small_flow(seed)
+  for steps, least in model.least_passes(flow.edges) { expect flow.must_travel(steps) == least }
+}
