@@ -90,6 +90,11 @@ pub spec fn is_first_repeat(edge: Int, steps: [Int]) -> Bool {
   }
 }
 
+// A walk that ends where it began. It may repeat nodes and edges.
+pub spec fn Flow.is_round_trip(self, steps: [Int]) -> Bool {
+  @is_walk(steps) and @edges[steps[steps.size - 1]].to == @edges[steps[0]].from
+}
+
 // A walk that never leaves the same node twice.
 pub spec fn Flow.is_simple_walk(self, steps: [Int]) -> Bool {
   @is_walk(steps) and every at in 0..steps.size {
@@ -131,10 +136,6 @@ pub spec fn Flow.has_one_edge(self, from: Text, to: Text) -> Bool {
       and edge.to == to
       and every other, each in @edges { other == index or each.from != from or each.to != to }
   }
-}
-
-pub spec fn Flow.has_loop_through(self, nodes: [Text]) -> Bool {
-  any steps: List<Int> { @circulates(steps) and @passes(steps, nodes) }
 }
 
 // How much the routes send along an edge. No path or loop has an edge twice.
@@ -202,8 +203,12 @@ pub spec fn Flow.excess(self, steps: [Int]) -> Int {
   @excess(steps[..steps.size - 1]) - (traffic - edge.total)
 }
 
+pub spec fn Flow.has_excess(self, steps: [Int]) -> Bool {
+  @is_stretch(steps) and @excess(steps) > 0
+}
+
 pub spec fn Flow.is_certain(self, steps: [Int], amount: Int) -> Bool {
-  @is_walk(steps) and amount > 0 and amount == @excess(steps)
+  @has_excess(steps) and amount == @excess(steps)
 }
 
 // It's certain, and no edge can be added at either end that leaves it so.
@@ -213,7 +218,24 @@ pub spec fn Flow.is_longest_certain(self, steps: [Int]) -> Bool {
   }
 }
 
-pub spec fn Flow.has_excess(self, steps: [Int]) -> Bool { @is_walk(steps) and @excess(steps) > 0 }
+// The same loop, starting from another of its edges.
+pub spec fn turned(steps: [Int], start: Int) -> [Int] {
+  require 0 <= start <= steps.size
+
+  steps[start..] + steps[..start]
+}
+
+// The loop has a larger amount from this start than from any other, or a lower edge in a tie.
+pub spec fn Flow.is_from_best_start(self, steps: [Int]) -> Bool {
+  every start in 1..steps.size {
+    other = @excess(turned(steps, start))
+    @excess(steps) > other or (@excess(steps) == other and steps[0] < steps[start])
+  }
+}
+
+pub spec fn Flow.belongs_in_list(self, steps: [Int]) -> Bool {
+  @is_longest_certain(steps) and (not @is_round_trip(steps) or @is_from_best_start(steps))
+}
 
 // Whether the route has those steps, one right after another.
 pub spec fn travels(route: [Int], steps: [Int]) -> Bool {

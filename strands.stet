@@ -8,7 +8,8 @@
 //
 // A node's widest way in and its widest way out have the same line, so such pairs are joined into
 // *strands*, and each strand's line is followed once. It's only followed for as long as some of the
-// strand's flow must stay on it, so the work is in proportion to the edges plus the stretches.
+// strand's flow must stay on it, and for no more than one turn of a loop, so the work is in
+// proportion to the edges plus the stretches.
 
 part of unravel
 
@@ -50,39 +51,34 @@ fn Flow.starts_a_strand(self, edge: Int, widest: [Widest]) -> Bool {
   @network.links[edge].total > 0 and (node.entry is none or node.exit != edge)
 }
 
-// As much of the line as a certain stretch could use, for the strand that starts with that edge.
-fn Flow.line_from(self, head: Int, widest: [Widest]) -> List<Int> {
-  proved require @has_strands(widest), @carries_flow([head])
+// As much of the strand's line as a certain stretch could use.
+fn Flow.line_of(self, strand: [Int], widest: [Widest]) -> List<Int> {
+  proved require @has_strands(widest), @is_strand(strand, widest)
   claim never panics
   claim terminates
   claim @carries_flow(result)
-  claim every steps: List<Int> { @head_for(steps, widest) != head or travels(result, steps) }
 
-  strand = @strand_from(head, widest)
-  before = @lead_in(head, widest)
+  before = @lead_in(strand[0], widest)
   after = @lead_out(strand[strand.size - 1], widest)
-  proof parts_make_a_line(self, widest, before, strand, after)
-  spec line = before + strand + after
-  prove every steps: List<Int> {
-    if @head_for(steps, widest) == head { travels(line, steps) }
-  } by {
-    is_on_its_line(self, widest, line, before.size, before.size + strand.size, steps)
-  }
-
   before + strand + after
 }
 
-fn Flow.strand_from(self, head: Int, widest: [Widest]) -> List<Int> {
+// It marks the strand's edges, and so a ring ends where it began.
+fn Flow.strand_from(self, head: Int, widest: [Widest], edit is_traced: List<Bool>) -> List<Int> {
   proved require @has_strands(widest), @carries_flow([head])
   claim never panics
   claim terminates
   claim @is_strand(result, widest), result[0] == head
 
   var strand: List<Int> = [head], last = head
-  while @way_after(last, widest) is some(next) and @way_before(next, widest) == last {
+  is_traced[head] = true
+  while @way_after(last, widest) is some(next)
+      and @way_before(next, widest) == last
+      and not is_traced[next] {
     invariant @carries_flow(strand), strand[0] == head, strand[strand.size - 1] == last
-    decreases @ranks[@network.links[last].to]
+    decreases is_traced.count(each => not each)
 
+    is_traced[next] = true
     strand.push(next)
     last = next
   }
@@ -99,7 +95,9 @@ fn Flow.lead_in(self, edge: Int, widest: [Widest]) -> List<Int> {
 
   spec var walk: [Int] = [edge]
   var steps = List<Int>(), first = edge, staying = i128(@edges[edge].total)
-  while @way_before(first, widest) is some(earlier) and staying > @network.merging(earlier) {
+  while @network.links[first].from != @network.links[edge].to
+      and @way_before(first, widest) is some(earlier)
+      and staying > @network.merging(earlier) {
     invariant @carries_flow(walk),
       @comes_by_widest(walk, widest),
       walk[0] == first,
@@ -131,7 +129,9 @@ fn Flow.lead_out(self, edge: Int, widest: [Widest]) -> List<Int> {
   claim @is_lead_out([edge] + result, widest)
 
   var steps = List<Int>(), last = edge, staying = i128(@edges[edge].total)
-  while @way_after(last, widest) is some(next) and staying > @network.bypassing(next) {
+  while @network.links[last].to != @network.links[edge].from
+      and @way_after(last, widest) is some(next)
+      and staying > @network.bypassing(next) {
     invariant ([edge] + steps)[steps.size] == last, staying == @excess([edge] + steps), staying > 0
     decreases @ranks[@network.links[last].to]
 

@@ -6,15 +6,15 @@
 // lose that much at every edge, so the bound is exact. Khan, Kortelainen, Cáceres, Williams and
 // Tomescu call it the excess flow, in "Safety and Completeness in Flow Decompositions for RNA
 // Assembly".
+//
+// That holds with loops too, if no edge is in the stretch twice. A stretch that passes a node and
+// comes back to it has no excess, since each visit bypasses the other. So a certain stretch is a
+// path that meets no node twice, or just one whole turn of a loop.
 
 part of unravel
 
 // Some edges in a row, and how much must travel all of them.
 pub data Stretch { edges: List<Int>, amount: Int }
-
-// Stretches are only worked out for a flow that has no loops. These are the nodes of one that it
-// has.
-pub data HasLoop { nodes: List<Text> }
 
 // Why some edges or nodes don't make a stretch.
 pub type StretchError =
@@ -99,51 +99,51 @@ fn first_repeat(steps: [Int]) -> Int? {
   none
 }
 
-// The stretches that every explanation contains, and that can't be made longer at either end. Those
-// with the largest amounts come first, and ties are in the order of their edges' indexes.
-pub fn Flow.certain_stretches(self) -> List<Stretch> fails HasLoop {
+// The stretches that every explanation contains, and that can't be made longer at either end. None
+// has an edge twice. Those with the largest amounts come first, and ties are in the order of their
+// edges' indexes. A whole loop is listed only from the start that would come first in that order.
+pub fn Flow.certain_stretches(self) -> List<Stretch> {
   claim never panics
   claim terminates
-  claim succeeds == not @has_loop()
-  claim if fails HasLoop(found) { @has_loop_through(found.nodes) }
-  claim if succeeds {
-    every stretch in result {
-      @is_certain(stretch.edges, stretch.amount) and @is_longest_certain(stretch.edges)
-    }
+  claim every stretch in result {
+    @is_certain(stretch.edges, stretch.amount) and @belongs_in_list(stretch.edges)
   }
 
   // None is missed or repeated.
-  claim if succeeds {
-    every steps: List<Int> {
-      not @is_longest_certain(steps) or any stretch in result { stretch.edges == steps }
-    }
+  claim every steps: List<Int> {
+    not @belongs_in_list(steps) or any stretch in result { stretch.edges == steps }
   }
 
-  claim if succeeds { result.all_distinct(stretch => stretch.edges) }
-
-  @refuse_loops()
+  claim result.all_distinct(stretch => stretch.edges)
 
   widest = widest_ways(@network)
-  var amounts = Map<List<Int>, Int>()
+  var amounts = Map<List<Int>, Int>(), is_traced = List.filled(@edges.size, false)
   for head in 0..@edges.size {
-    invariant @are_longest(amounts),
-      every steps: List<Int> {
-        not @is_longest_certain(steps) or @head_for(steps, widest) >= head or amounts.has(steps)
-      }
+    if @starts_a_strand(head, widest) { @trace_strand(head, widest, edit is_traced, edit amounts) }
+  }
 
-    if not @starts_a_strand(head, widest) { continue }
-    line = @line_from(head, widest)
-    @add_longest_within(line, widest, edit amounts)
-    prove every steps: List<Int> {
-      if @is_longest_certain(steps) and travels(line, steps) { amounts.has(steps) }
-    } by {
-      is_listed_if_within(self, line, steps, amounts)
+  // Any strand that's left is a ring, so it can start anywhere.
+  for head, link in @network.links {
+    if link.total > 0 and not is_traced[head] {
+      @trace_strand(head, widest, edit is_traced, edit amounts)
     }
   }
 
   var stretches = amounts.map((edges, amount) => Stretch { edges, amount })
   stretches.sort_by(stretch => (-stretch.amount, stretch.edges[..]))
   stretches
+}
+
+// Adds the stretches on the line of the strand that starts with that edge, and marks its edges.
+fn Flow.trace_strand(
+  self,
+  head: Int,
+  widest: [Widest],
+  edit is_traced: List<Bool>,
+  edit amounts: Map<List<Int>, Int>,
+) {
+  strand = @strand_from(head, widest, edit is_traced)
+  @add_longest_within(@line_of(strand, widest), widest, edit amounts)
 }
 
 // Slides a window along the path. For each last edge, it reaches as far back as is still certain.
@@ -156,7 +156,7 @@ fn Flow.add_longest_within(self, path: [Int], widest: [Widest], edit amounts: Ma
   claim every steps, _ in old amounts { amounts.has(steps) }
 
   links = @network.links
-  var first = 0, staying = i128(links[path[0]].total)
+  var first = 0, best = 0, staying = i128(links[path[0]].total)
   for last, edge in path {
     invariant 0 <= first < max(last, 1), staying == @excess(path[first..max(last, 1)])
     invariant staying > 0, first == 0 or @excess(path[first - 1..last]) <= 0
@@ -165,7 +165,7 @@ fn Flow.add_longest_within(self, path: [Int], widest: [Widest], edit amounts: Ma
 
     proof is_within_traffic(self, edge)
     if last > 0 { staying -= @network.bypassing(edge) }
-    while staying <= 0 {
+    while staying <= 0 or (first < last and path[first] == edge) {
       invariant 0 <= first <= last, staying == @excess(path[first..=last])
       invariant first == 0 or @excess(path[first - 1..=last]) <= 0
       decreases last - first
@@ -176,28 +176,41 @@ fn Flow.add_longest_within(self, path: [Int], widest: [Widest], edit amounts: Ma
       first += 1
     }
 
-    can_grow = (@way_before(path[first], widest) is some(earlier)
-        and staying > @network.merging(earlier))
-      or (@way_after(edge, widest) is some(next) and staying > @network.bypassing(next))
-    proof grows_by_the_widest_way(self, widest, path[first..=last])
-    proof only_the_window_is_longest(self, path, first, last + 1)
-    if not can_grow { amounts[path[first..=last]] = Int(staying) }
+    window = path[first..=last]
+    if links[edge].to != links[path[first]].from {
+      if not @can_grow(window, staying, widest) { amounts[window] = Int(staying) }
+    } else if best <= first or not @is_better_start(path[best], path[first]) {
+      // The window is a whole loop. Keeping its best start saves a search from each of the others.
+      best = first + @best_start(window)
+      if best == first { amounts[window] = Int(staying) }
+    }
+
     prove @has_longest_ending(path, last + 1, amounts)
   }
 }
 
-fn Flow.refuse_loops(self) fails HasLoop {
-  claim fails == @has_loop(), fails == (@first_loop is not none)
-  claim if fails HasLoop(found) { @has_loop_through(found.nodes) }
-
-  proof loop_is_known(self)
-  if @first_loop is some(steps) { fail HasLoop { nodes: @nodes_along(steps) } }
+// Whether some of what stays on a stretch must also travel one more edge, at either end.
+fn Flow.can_grow(self, steps: [Int], staying: i128, widest: [Widest]) -> Bool {
+  (@way_before(steps[0], widest) is some(earlier) and staying > @network.merging(earlier))
+    or (@way_after(steps[steps.size - 1], widest) is some(next)
+      and staying > @network.bypassing(next))
 }
 
-HasLoop is Shown {
-  fn text(self) -> Text {
-    "stretches need a flow with no loops, and this one has {@nodes.join(" > ")}"
+// Where a loop is listed from. Nothing can drop out at the node where a stretch starts and ends, so
+// the amount is largest from the busiest node.
+fn Flow.best_start(self, steps: [Int]) -> Int {
+  var best = 0
+  for at, step in steps {
+    if @is_better_start(step, steps[best]) { best = at }
   }
+
+  best
+}
+
+fn Flow.is_better_start(self, edge: Int, other: Int) -> Bool {
+  traffic = @network.traffic(@network.links[edge].from)
+  other_traffic = @network.traffic(@network.links[other].from)
+  traffic > other_traffic or (traffic == other_traffic and edge < other)
 }
 
 StretchError is Shown {

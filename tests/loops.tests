@@ -70,6 +70,43 @@ test "the other refusals, and an edge that carries nothing, come before a repeat
   expect flow.must_travel([0, 3]) == 30 and flow.must_travel([2, 4, 2]) == 0
 }
 
+fn listed(flow: Flow) -> Text {
+  flow.certain_stretches().map(each => "{each.amount} {each.edges}").join(", ")
+}
+
+test "the visitor who goes back is a stretch of their own" {
+  expect listed(shop()) == "399 [0, 1, 2, 3], 200 [4], 200 [5], 101 [7], 100 [6], 1 [8]"
+}
+
+test "a loop is listed once, from its first edge if the starts tie" {
+  expect listed(flow_of(going_back)) == "3 [1, 2], 1 [0, 1], 1 [1, 3]"
+}
+
+test "a loop with huge totals isn't followed round and round" {
+  flow = flow_of("s>a=1 a>b=1000000000000000000 b>a=999999999999999999 b>t=1")
+  expect listed(flow) == "999999999999999999 [1, 2], 1 [0, 1], 1 [1, 3]"
+
+  most = Int.max_value()
+  expect listed(flow_of("a>b={most} b>a={most} b>b={most}")) == "{most} [1, 0], {most} [2]"
+}
+
+test "an edge from a node to itself is a loop" {
+  expect listed(flow_of(reloading)) == "3 [0, 2], 2 [1]"
+}
+
+test "a loop is listed from the start that has the largest amount" {
+  expect listed(flow_of(roundabout)) == "4 [1, 2, 0], 1 [3], 1 [4]"
+}
+
+test "loops that use different parallel edges are different loops" {
+  expect listed(shuttles()) == "3 [0, 2], 2 [1, 2]"
+}
+
+test "a part of a listed loop is listed too, if it can't be made longer" {
+  flow = flow_of("a>b=5 b>c=5 c>d=5 d>a=5 s>a=3 a>t=3 s>b=2 b>t=2 s>d=2 d>t=2")
+  expect listed(flow) == "3 [4], 3 [5], 2 [3, 0], 2 [6], 2 [7], 2 [8], 2 [9], 1 [0, 1, 2, 3]"
+}
+
 // The model tries every order in which the traffic could pass, so there can't be much of it.
 fn small_flow(seed: u64) -> Flow {
   var rng = random.new(seed)
@@ -88,4 +125,14 @@ fn small_flow(seed: u64) -> Flow {
 test "what must travel a stretch is the fewest passes that any explanation makes" (seed: u64) {
   flow = small_flow(seed)
   for steps, least in model.least_passes(flow.edges) { expect flow.must_travel(steps) == least }
+}
+
+test "the list has just the longest stretches that every explanation passes" (seed: u64) {
+  flow = small_flow(seed)
+  always = model.least_passes(flow.edges).filter((_, least) => least > 0)
+  longest = always.filter((steps, _) => {
+    not always.any((other, _) => other != steps and model.contains(other, steps))
+  })
+
+  expect flow.certain_stretches() == model.as_listed(flow.edges, longest)
 }

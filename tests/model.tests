@@ -1,7 +1,7 @@
 // Slow and obvious answers, for small flows. They're written from the spec's words, and call
 // nothing of the package's.
 
-import unravel { Edge, Route }
+import unravel { Edge, Route, Stretch }
 
 // The edges, with the route's weight taken off each time that it travels one.
 pub fn without(edges: [Edge], route: Route) -> List<Edge> {
@@ -214,4 +214,20 @@ fn least_passes_along(
 
   known[totals] = least
   least
+}
+
+// The stretches in order, without any loop that has already come up from another start.
+pub fn as_listed(edges: [Edge], amounts: Map<List<Int>, Int>) -> List<Stretch> {
+  var listed = List<Stretch>()
+  for (_, steps) in amounts.map((steps, amount) => (-amount, copy steps)).sorted() {
+    is_repeat = start_of(edges, steps) == end_of(edges, steps) and listed.any(each => {
+      each.edges.size == steps.size and contains(steps + steps, each.edges)
+    })
+
+    if not is_repeat {
+      listed.push(Stretch { edges: steps, amount: amounts[steps] })
+    }
+  }
+
+  listed
 }

@@ -56,6 +56,23 @@ pub fn random_flow(edit rng: random.Rng, shape: Shape) -> Flow {
   Flow.new(edges, sources.map(node => "{node}"), sinks.map(node => "{node}"))
 }
 
+// A ring, and a few trips that join it and leave it. Some of those go back to where they joined.
+pub fn random_ring(edit rng: random.Rng) -> Flow {
+  size = 1 + rng.below(10)
+  (source, sink) = (size, size + 1)
+  var edges = List<Edge>()
+  travel(edit edges, edit rng, List.filled_by(size + 1, at => at % size), 1 + rng.below(30))
+  for _ in 0..rng.below(7) {
+    start = rng.below(size)
+    nodes = List.filled_by(1 + rng.below(size + 1), at => (start + at) % size)
+    route = if rng.chance(0.3) { nodes + [start] } else { [source] + nodes + [sink] }
+    travel(edit edges, edit rng, route, 1 + rng.below(1 << rng.below(7)))
+  }
+
+  rng.shuffle(edit edges)
+  Flow.new(edges, ["{source}"], ["{sink}"])
+}
+
 fn travel(edit edges: List<Edge>, edit rng: random.Rng, nodes: [Int], weight: Int) {
   for at in 1..nodes.size {
     (from, to) = ("{nodes[at - 1]}", "{nodes[at]}")

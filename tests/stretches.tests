@@ -1,7 +1,7 @@
 import random
-import unravel { Flow, HasLoop }
+import unravel { Flow }
 import ./model
-import ./samples { Shape, edges_of, flow_of, parcel_flow, random_flow }
+import ./samples { Shape, edges_of, flow_of, parcel_flow, random_flow, random_ring }
 
 // Two streams meet at m, and part again.
 const crossing = "s>a=7 s>b=3 a>m=7 b>m=3 m>c=4 m>d=6 c>t=4 d>t=6 b>c=0"
@@ -107,8 +107,8 @@ test certain {
   "s>m=1 s>m=1 m>t=1 m>t=1" => "sm=1 sm=1 mt=1 mt=1"
 }
 
-test "certain stretches aren't listed for a flow with a loop" {
-  expect flow_of("s>t=5 t>t=1").certain_stretches() fails HasLoop { nodes: ["t", "t"] }
+test "a loop at a sink takes nothing from the way there" {
+  expect certain("s>t=5 t>t=1") == "st=5 tt=1"
 }
 
 test "the certain stretches are just the longest that every explanation contains" (seed: u64) {
@@ -135,6 +135,7 @@ fn grown_stretches(flow: Flow) -> Map<List<Int>, Int> {
   while waiting.pop() is some(steps) {
     var can_grow = false
     for step, edge in edges {
+      if steps.has(step) { continue }
       if edge.to == model.start_of(edges, steps) and flow.must_travel([step] + steps) > 0 {
         can_grow = true
       }
@@ -156,10 +157,18 @@ test "larger flows list just the stretches that can't be grown, in order" (seed:
   flow = random_flow(edit rng, Shape {
     nodes: 2 + rng.below(40),
     paths: rng.below(20),
-    loops: 0,
+    loops: each(0, 1 + rng.below(12)),
     max_weight: [2, 1000, 1_000_000_000_000][rng.below(3)],
   })
 
-  expected = grown_stretches(flow).map((edges, amount) => (-amount, copy edges)).sorted()
-  expect flow.certain_stretches().map(each => (-each.amount, copy each.edges)) == expected
+  expect flow.certain_stretches() == model.as_listed(flow.edges, grown_stretches(flow))
+}
+
+// Long loops that are certain from some starts, and not from others, are rare in those flows.
+test "a ring with ways on, off and across lists just the stretches that can't be grown" (
+  seed: u64,
+) {
+  var rng = random.new(seed)
+  flow = random_ring(edit rng)
+  expect flow.certain_stretches() == model.as_listed(flow.edges, grown_stretches(flow))
 }
