@@ -1,13 +1,13 @@
 // Runs large flows of awkward shapes through the built package, and prints how long each call
-// takes. It fails if `explain` takes far longer than it should.
+// takes. It fails if `explain` or `certain_stretches` takes far longer than it should.
 
 import random
 import tasks { Limits }
-import unravel { Edge, Explanation, Flow }
+import unravel { Edge, Explanation, Flow, Stretch }
 
 data Wrong { what: Text }
 
-// Each explanation should take a second or less, so this leaves room for a slow machine.
+// Each call should take a second or less, so this leaves room for a slow machine.
 const patience = Limits { cpu: :total(15s) }
 
 fn link(from: Str, to: Str, total: Int) -> Edge { Edge { from, to, total } }
@@ -147,7 +147,7 @@ fn run(
 
   Console.print("{name}: {edges.size} edges checked in {checked - started}")
   Console.print("  {routes.size} routes in {explained - checked}")
-  if explanation.loops.is_empty() { run_stretches(name, flow) }
+  run_stretches(name, flow)
   explanation
 }
 
@@ -172,9 +172,12 @@ fn run_hubs(name: Str, totals: Totals, busiest: [Text]) {
   }
 }
 
-fn run_stretches(name: Str, flow: Flow) {
+fn run_stretches(name: Str, flow: Flow) -> ignorable List<Stretch> {
   started = Clock.monotonic()
-  stretches = flow.certain_stretches()
+  stretches = tasks.isolated(patience, () => flow.certain_stretches()) catch report {
+    fail Wrong { what: "{name} has no list of stretches: {report}" }
+  }
+
   Console.print("  {stretches.size} stretches in {Clock.monotonic() - started}")
 
   var is_covered = List.filled(flow.edges.size, false)
@@ -188,6 +191,37 @@ fn run_stretches(name: Str, flow: Flow) {
 
   if is_covered.has(false) {
     fail Wrong { what: "{name} has an edge that's in no stretch" }
+  }
+
+  stretches
+}
+
+// A long way, and one traveler who goes back to its start.
+fn run_way_back(length: Int) {
+  Console.print("a way back after {length} edges:")
+  edges =
+    List.filled_by(length, at => link("n{at}", "n{at + 1}", 10)) + [link("n{length}", "n0", 1)]
+  flow = Flow.new(edges, ["n0"], ["n{length}"])
+  all = List.filled_by(edges.size, at => at)
+  if flow.must_travel(all[..length]) != 10 { fail Wrong { what: "10 must go the long way" } }
+  if run_stretches("a way back", flow) != [Stretch { edges: all, amount: 1 }] {
+    fail Wrong { what: "the way back should make one loop, from edge 0" }
+  }
+}
+
+// From each page of a site, one visitor goes back home and two leave.
+fn run_pages(count: Int) {
+  Console.print("{count} pages:")
+  var edges: List<Edge> = [link("s", "home", 2 * count)]
+  for at in 0..count {
+    edges.extend([link("home", "p{at}", 3), link("p{at}", "home", 1), link("p{at}", "t", 2)])
+  }
+
+  expected = [Stretch { edges: [0], amount: 2 * count }]
+    + List.filled_by(count, at => Stretch { edges: [3 * at + 1, 3 * at + 3], amount: 2 })
+    + List.filled_by(count, at => Stretch { edges: [3 * at + 1, 3 * at + 2], amount: 1 })
+  if run_stretches("pages", Flow.new(edges, ["s"], ["t"])) != expected {
+    fail Wrong { what: "each page should have a way out and a way back" }
   }
 }
 
@@ -204,6 +238,9 @@ fn main() {
   run_hubs("deliveries", deliveries(""), ["c98371"])
   run_hubs("collections", deliveries("").reversed(), ["c98371"])
   run_hubs("both", deliveries("").beside(deliveries("far ").reversed()), ["c98371", "far c98371"])
+
+  for length in [100_000, 1_000_000] { run_way_back(length) }
+  for count in [100_000, 333_333] { run_pages(count) }
 
   // This is beyond `explain`, which listing the stretches mustn't depend on.
   Console.print("forks:")

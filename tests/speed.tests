@@ -77,15 +77,64 @@ fn Journey.add(edit self, section: Section) {
   }
 }
 
-test "the work of listing stretches is in proportion to the flow's size plus the answer's" {
-  var journey = Journey { rng: random.new(1) }
-  for _ in 0..3 { journey.add(each(Section.all)) }
-  flow = journey.flow()
-
+// Lists the stretches again, and may only take a fixed time for each edge of the flow and the
+// answer.
+fn expect_quick_list(flow: Flow) {
   stretches = flow.certain_stretches()
   size = flow.edges.size + stretches.sum(stretch => stretch.edges.size)
   expect tasks.isolated(Limits { cpu: :total(2us * size) }, () => flow.certain_stretches())
     == stretches
+}
+
+test "the work of listing stretches is in proportion to the flow's size plus the answer's" {
+  var journey = Journey { rng: random.new(1) }
+  for _ in 0..3 { journey.add(each(Section.all)) }
+  expect_quick_list(journey.flow())
+}
+
+test "the work of listing stretches stays in proportion when the traffic goes back to the start" {
+  var journey = Journey { rng: random.new(1) }
+  for _ in 0..2 { journey.add(each(Section.all)) }
+  back = link(journey.reached, "s", each(1, travelers / 2, travelers))
+  expect_quick_list(
+    Flow.new(
+      journey.edges + [back, link(journey.reached, "t", travelers - back.total)],
+      ["s"],
+      ["t"],
+    )
+  )
+}
+
+// How much joins a ring at each of its nodes, and leaves it again there.
+type Crossing = nothing | same | rising | falling | at_every_other
+
+// A ring that carries so much more than crosses it that it's certain the whole way round. That's so
+// from every start, or else from just those that something crosses.
+fn busy_ring(size: Int, crossing: Crossing, is_certain_from_all: Bool) -> List<Edge> {
+  amounts = List.filled_by(size, at => match crossing {
+    :nothing => 0
+    :same => 1
+    :rising => 1 + at
+    :falling => size - at
+    :at_every_other => at % 2
+  })
+
+  total = if is_certain_from_all { 1 << 62 } else { max(amounts.sum(), 1) }
+  var edges = List<Edge>()
+  for at, amount in amounts {
+    edges.push(link("{at}", "{(at + 1) % size}", total))
+    edges.extend([link("s", "{at}", amount), link("{at}", "t", amount)])
+  }
+
+  edges
+}
+
+test "a long loop that's certain from many starts costs no more than one" {
+  var edges = busy_ring(4000, each(Crossing.all), is_certain_from_all: each(false, true))
+  if each(false, true) { edges.reverse() }
+  flow = Flow.new(edges, ["s"], ["t"])
+  expect_quick_list(flow)
+  expect flow.certain_stretches().count(stretch => stretch.edges.size == 4000) == 1
 }
 
 test "asking about one edge takes a fixed amount of work, whatever is around it" {
@@ -143,6 +192,23 @@ test "the work of finding loops is in proportion to the flow's size plus the loo
   for _ in 0..2 { journey.add_loops(each(Circling.all), 2000) }
   if each(false, true) { journey.edges.reverse() }
   expect_quick_explanation(journey.flow(), per_edge: 1us)
+}
+
+test "the work of listing stretches stays in proportion among many loops" {
+  var journey = Journey { rng: random.new(1) }
+  for _ in 0..2 { journey.add_loops(each(Circling.all), 2000) }
+  expect_quick_list(journey.flow())
+}
+
+test "asking about a stretch takes work in proportion to its length, among many loops" {
+  var journey = Journey { rng: random.new(1) }
+  for _ in 0..2 { journey.add_loops(each(Circling.all), 2000) }
+  flow = journey.flow()
+
+  stretches = flow.certain_stretches()
+  limits = Limits { cpu: :total(1us * stretches.sum(stretch => stretch.edges.size)) }
+  expect tasks.isolated(limits, () => stretches.map(stretch => flow.must_travel(stretch.edges)))
+    == stretches.map(stretch => stretch.amount)
 }
 
 // How a hub is joined to its suppliers, or to its customers.
