@@ -90,6 +90,13 @@ pub spec fn is_first_repeat(edge: Int, steps: [Int]) -> Bool {
   }
 }
 
+// A walk from a source to a sink. It may repeat nodes and edges.
+pub spec fn Flow.is_trip(self, steps: [Int]) -> Bool {
+  @is_walk(steps)
+    and @sources.has(@edges[steps[0]].from)
+    and @sinks.has(@edges[steps[steps.size - 1]].to)
+}
+
 // A walk that ends where it began. It may repeat nodes and edges.
 pub spec fn Flow.is_round_trip(self, steps: [Int]) -> Bool {
   @is_walk(steps) and @edges[steps[steps.size - 1]].to == @edges[steps[0]].from
@@ -253,3 +260,38 @@ pub spec fn sent_along(paths: [Route], steps: [Int]) -> Int {
 
 // Any number of paths, which may be more than a List can hold.
 pub spec data Paths { paths: List<Route> }
+
+// Like a Route, but of any length, since it may go round a loop as often as the totals allow.
+pub spec data Trip { edges: List<Int>, weight: Int }
+
+// What an explanation is, for the questions about stretches.
+pub spec data Traffic { trips: List<Trip>, round_trips: List<Trip> }
+
+// How much the trips send along an edge, counting each pass.
+pub spec fn load_on(trips: [Trip], edge: Int) -> Int {
+  trips.sum(trip => trip.weight * trip.edges.count(step => step == edge))
+}
+
+// Each trip can be traveled and carries something, and together they make up every edge's total.
+pub spec fn Flow.is_made_up_of(self, traffic: Traffic) -> Bool {
+  (every trip in traffic.trips { trip.weight > 0 and @is_trip(trip.edges) })
+    and (every trip in traffic.round_trips { trip.weight > 0 and @is_round_trip(trip.edges) })
+    and every index, edge in @edges {
+      load_on(traffic.trips, index) + load_on(traffic.round_trips, index) == edge.total
+    }
+}
+
+// How many passes of the stretch begin on the route's first `count` edges.
+pub spec fn passes_in(route: [Int], steps: [Int], count: Int) -> Int {
+  range_list(0, count).count(at => has_at(route, steps, at))
+}
+
+// How much the traffic sends along the whole of a stretch, counting each pass. A pass may begin
+// anywhere on a round trip, and run on into the next turn. It would take an edge twice to run
+// further.
+pub spec fn passes_along(traffic: Traffic, steps: [Int]) -> Int {
+  traffic.trips.sum(trip => trip.weight * passes_in(trip.edges, steps, trip.edges.size))
+    + traffic.round_trips.sum(
+      trip => trip.weight * passes_in(trip.edges + trip.edges, steps, trip.edges.size)
+    )
+}

@@ -2,8 +2,17 @@
 // This file is only here for its proofs.
 
 import ./unravel {
-  Flow, Paths, Route, Stretch, excess_is_enough, excess_is_sent, grows_to_a_longest,
-  longer_has_no_excess, sent_along, travels,
+  Flow, Paths, Route, Stretch, Traffic, excess_is_passed, passes_along, excess_is_enough,
+  excess_is_sent, grows_to_a_longest, longer_has_no_excess, sent_along, travels,
+}
+
+pub proof fn no_traffic_makes_fewer_passes(flow: Flow, traffic: Traffic, steps: [Int]) {
+  require flow.is_made_up_of(traffic)
+  claim if flow.must_travel(steps) returns amount { passes_along(traffic, steps) >= amount }
+
+  if flow.is_walk(steps) and (flow.is_stretch(steps) or not flow.carries_flow(steps)) {
+    excess_is_passed(flow, traffic, steps)
+  }
 }
 
 pub proof fn no_explanation_sends_less(flow: Flow, paths: [Route], steps: [Int]) {

@@ -73,6 +73,9 @@ pub fn Flow.must_travel(self, steps: [Int]) -> Int fails StretchError {
     }
   }
 
+  prove @is_walk(steps)
+  proof repeats_need_a_loop(self, steps)
+
   // It takes a loop to come back to an edge, if they all carry flow.
   if @first_loop is not none and steps.all(step => @edges[step].total > 0) {
     if first_repeat(steps) is some(edge) { fail StretchError.repeated_edge(edge) }
@@ -90,10 +93,14 @@ pub fn Flow.must_travel(self, steps: [Int]) -> Int fails StretchError {
 }
 
 fn first_repeat(steps: [Int]) -> Int? {
+  claim (result is none) == steps.all_distinct(step => step)
+  claim if result is some(edge) { is_first_repeat(edge, steps) }
+
   var met = Set<Int>()
-  for step in steps {
-    if met.has(step) { return step }
-    met.add(step)
+  for at, step in steps {
+    invariant steps[..at].all_distinct(each => each), met.keys() == steps[..at]
+
+    if not met.add(step) { return step }
   }
 
   none

@@ -4,7 +4,7 @@
 pub module
 
 part meaning, strands, stretches
-part proofs/exact, proofs/explain, proofs/longest, proofs/strands, proofs/stretches
+part proofs/exact, proofs/explain, proofs/longest, proofs/passes, proofs/strands, proofs/stretches
 
 import ./core/ledger { Ledger, no_flow_is_stranded }
 import ./core/loops { LoopSearch }
@@ -13,7 +13,7 @@ import ./core/sparing {
   is_other_exit, is_whole_path, sparing_path, sparing_path_spares, staying, unavoidable,
 }
 import ./core/surplus { is_peeled, moves_surplus, starts_with_its_surplus, surplus_at }
-import ./core/walks { are_joined, is_open_walk, is_ranked, only_descends }
+import ./core/walks { are_joined, is_open_walk, is_ranked, never_returns, only_descends }
 import ./core/widest { WidestSearch, outlasts_a_path }
 
 // How much went directly from one node to another. Everything else refers to an edge by its index

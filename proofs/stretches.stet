@@ -110,6 +110,19 @@ proof fn loop_is_known(flow: Flow) {
   }
 }
 
+// With no loop, a walk along edges that carry flow never comes back to a node.
+proof fn repeats_need_a_loop(flow: Flow, steps: [Int]) {
+  claim if flow.first_loop is none and flow.carries_flow(steps) {
+    flow.is_stretch(steps)
+      and never_returns(flow.network.links, steps)
+      and steps.size <= flow.edges.size
+  }
+
+  if flow.first_loop is none and flow.carries_flow(steps) {
+    only_descends(flow.network.links, flow.edges.map(edge => edge.total), flow.ranks, steps)
+  }
+}
+
 // An edge's total is part of the traffic at both its ends.
 proof fn is_within_traffic(flow: Flow, edge: Int) {
   require 0 <= edge < flow.edges.size
