@@ -4,7 +4,13 @@
 pub module
 
 part meaning, strands, stretches
-part proofs/exact, proofs/explain, proofs/longest, proofs/passes, proofs/strands, proofs/stretches
+part proofs/exact
+part proofs/explain
+part proofs/longest
+part proofs/passes
+part proofs/splicing
+part proofs/strands
+part proofs/stretches
 
 import ./core/ledger { Ledger, no_flow_is_stranded }
 import ./core/loops { LoopSearch }
