@@ -2,8 +2,8 @@
 // This file is only here for its proofs.
 
 import ./unravel {
-  Flow, Paths, Route, Stretch, Traffic, excess_is_passed, passes_along, excess_is_enough,
-  excess_is_sent, grows_to_a_longest, longer_has_no_excess, sent_along, travels,
+  Flow, Paths, Route, Stretch, Traffic, excess_is_passed, excess_is_all_that_passes, passes_along,
+  excess_is_enough, excess_is_sent, grows_to_a_longest, longer_has_no_excess, sent_along, travels,
 }
 
 pub proof fn no_traffic_makes_fewer_passes(flow: Flow, traffic: Traffic, steps: [Int]) {
@@ -15,21 +15,36 @@ pub proof fn no_traffic_makes_fewer_passes(flow: Flow, traffic: Traffic, steps: 
   }
 }
 
+pub proof fn some_traffic_makes_no_more_passes(flow: Flow, steps: [Int]) {
+  claim if flow.must_travel(steps) returns amount {
+    any traffic: Traffic {
+      flow.is_made_up_of(traffic) and passes_along(traffic, steps) == amount
+    }
+  }
+
+  if flow.is_stretch(steps) or (flow.is_walk(steps) and not flow.carries_flow(steps)) {
+    excess_is_all_that_passes(flow, steps)
+  }
+}
+
 pub proof fn no_explanation_sends_less(flow: Flow, paths: [Route], steps: [Int]) {
   require flow.is_explained_by(paths, [])
   claim if flow.must_travel(steps) returns amount { sent_along(paths, steps) >= amount }
 
-  if flow.is_walk(steps) { excess_is_sent(flow, paths, steps) }
+  if flow.is_stretch(steps) or (flow.is_walk(steps) and not flow.carries_flow(steps)) {
+    excess_is_sent(flow, paths, steps)
+  }
 }
 
 pub proof fn some_explanation_sends_no_more(flow: Flow, steps: [Int]) {
+  require not flow.has_loop()
   claim if flow.must_travel(steps) returns amount {
     any found: Paths {
       flow.is_explained_by(found.paths, []) and sent_along(found.paths, steps) == amount
     }
   }
 
-  if not flow.has_loop() and flow.is_walk(steps) { excess_is_enough(flow, steps) }
+  if flow.is_walk(steps) { excess_is_enough(flow, steps) }
 }
 
 pub proof fn every_explanation_has_a_certain_stretch(flow: Flow, paths: [Route], stretch: Stretch) {
@@ -38,7 +53,7 @@ pub proof fn every_explanation_has_a_certain_stretch(flow: Flow, paths: [Route],
     if listed.has(stretch) { sent_along(paths, stretch.edges) >= stretch.amount > 0 }
   }
 
-  if flow.is_walk(stretch.edges) { excess_is_sent(flow, paths, stretch.edges) }
+  if flow.is_stretch(stretch.edges) { excess_is_sent(flow, paths, stretch.edges) }
 }
 
 // Whatever every explanation contains is in the list, or is part of something that is.

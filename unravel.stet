@@ -4,20 +4,12 @@
 pub module
 
 part meaning, strands, stretches
-part proofs/exact
-part proofs/explain
-part proofs/longest
-part proofs/passes
-part proofs/splicing
-part proofs/strands
-part proofs/stretches
+part proofs/exact, proofs/explain, proofs/longest, proofs/no_loops, proofs/passes, proofs/splicing
+part proofs/strands, proofs/stretches
 
 import ./core/ledger { Ledger, no_flow_is_stranded }
 import ./core/loops { LoopSearch }
 import ./core/network { Link, Network, Node }
-import ./core/sparing {
-  is_other_exit, is_whole_path, sparing_path, sparing_path_spares, staying, unavoidable,
-}
 import ./core/surplus { is_peeled, moves_surplus, starts_with_its_surplus, surplus_at }
 import ./core/walks { are_joined, is_open_walk, is_ranked, never_returns, only_descends }
 import ./core/widest { WidestSearch, outlasts_a_path }

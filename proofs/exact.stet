@@ -1,127 +1,294 @@
 // Why `must_travel` is exact: here is an explanation that sends no more than it says.
+//
+// Number the units on the stretch's first edge from 0. Each follows the stretch for as long as the
+// excess so far is above its number, and then avoids the next edge. Those pieces are the *fronts*.
+// Every other unit of the flow is a piece of one edge, and splicing.stet joins them all up.
 
 part of unravel
 
-// What could be left of a flow with no loops, once some paths are out.
-spec fn is_remainder(flow: Flow, left: [Int]) -> Bool {
-  links = flow.network.links
-  is_ranked(links, left, flow.ranks)
-    and (every amount in left { amount >= 0 })
-    and every node, each in flow.network.nodes {
-      (surplus_at(links, left, node) <= 0 or each.role is :source)
-        and (surplus_at(links, left, node) >= 0 or each.role is :sink)
+// How many of the stretch's edges a unit travels.
+spec fn Flow.reach(self, steps: [Int], unit: Int) -> Int {
+  require @is_walk(steps), unit < @edges[steps[0]].total
+  claim 1 <= result <= steps.size
+  claim every count in 1..=steps.size { (@excess(steps[..count]) > unit) == (count <= result) }
+
+  if @excess(steps) > unit {
+    prove every count in 1..=steps.size { @excess(steps[..count]) > unit } by {
+      excess_of_part(self, steps, 0, count)
     }
+
+    return steps.size
+  }
+
+  @reach(steps[..steps.size - 1], unit)
 }
 
-spec fn without_one(flow: Flow, left: [Int], path: [Int]) -> [Int] {
-  require is_remainder(flow, left), is_whole_path(flow.network.links, left, path)
-  claim is_peeled(flow.network.links, left, result, path, 1), is_remainder(flow, result)
-  claim 0 <= result.sum() < left.sum()
+spec fn Flow.is_front(self, piece: Piece, steps: [Int]) -> Bool {
+  piece.edges.size <= steps.size
+    and piece.edges == steps[..piece.edges.size]
+    and @has_excess(piece.edges)
+    and piece.avoids == (steps.get(piece.edges.size) else -1)
+}
 
-  links = flow.network.links
-  after = range_list(0, left.size).map(edge => left[edge] - Int(path.has(edge)))
-  proof only_descends(links, left, flow.ranks, path)
-  prove is_peeled(links, left, after, path, 1)
-  prove every node, each in flow.network.nodes {
-    (surplus_at(links, after, node) <= 0 or each.role is :source)
-      and (surplus_at(links, after, node) >= 0 or each.role is :sink)
+spec fn Flow.front(self, steps: [Int], unit: Int) -> Piece {
+  require @is_stretch(steps), 0 <= unit < @edges[steps[0]].total
+  claim @is_front(result, steps), @is_piece(result)
+  claim result.edges.count(step => step == steps[0]) == 1
+  claim every edge in 0..@edges.size {
+    result.edges.count(step => step == edge) <= Int(unit < @edges[edge].total)
+  }
+
+  claim every at in 1..steps.size {
+    result.avoids != steps[at] or @excess(steps[..=at]) <= unit < @excess(steps[..at])
+  }
+
+  claim result.chances_in(steps, result.edges.size) <= Int(unit < @excess(steps))
+
+  reach = @reach(steps, unit)
+  piece = Piece { edges: steps[..reach], avoids: steps.get(reach) else -1 }
+  prove @excess(piece.edges) > unit
+  prove every at, step in piece.edges { @edges[step].total > unit } by {
+    excess_of_part(self, piece.edges, at, at + 1)
+  }
+
+  prove every edge in 0..@edges.size {
+    piece.edges.count(step => step == edge) == Int(piece.edges.has(edge))
   } by {
-    moves_surplus(links, left, after, path, 1, node)
+    counts_once(piece.edges, edge)
   }
 
-  prove after[path[0]] < left[path[0]]
-  after
-}
-
-// Paths of weight 1 that make up what's left.
-spec fn sparing_paths(flow: Flow, left: [Int], steps: [Int]) -> [Route] {
-  require is_remainder(flow, left), flow.is_walk(steps)
-  decreases left.sum()
-  claim every path in result { path.weight > 0 and flow.is_path(path.edges) }
-  claim every edge, amount in left { carried(result, edge) == amount }
-  claim sent_along(result, steps) <= unavoidable(flow.network.links, left, steps)
-
-  links = flow.network.links
-  if left.all(amount => amount == 0) { return [] }
-
-  path = sparing_path(links, left, flow.ranks, steps)
-  after = without_one(flow, left, path)
-  proof joins_by_number(flow, steps)  // Without this, the search takes half a minute.
-  proof sparing_path_spares(links, left, after, flow.ranks, steps)
-  proof whole_path_is_path(flow, left, path)
-  proof has_what_it_travels(path, steps)
-  sparing_paths(flow, after, steps) + [Route { edges: path, weight: 1 }]
-}
-
-proof fn whole_path_is_path(flow: Flow, left: [Int], path: [Int]) {
-  require is_remainder(flow, left), is_whole_path(flow.network.links, left, path)
-  claim flow.is_path(path)
-
-  spec links = flow.network.links
-  spec nodes = flow.network.nodes
-  prove every step in path {
-    0 <= step < flow.edges.size
-      and flow.edges[step].from == nodes[links[step].from].name
-      and flow.edges[step].to == nodes[links[step].to].name
+  prove every at in 0..reach {
+    if piece.could_pass(steps, at) { at == 0 and reach == steps.size }
+  } by {
+    prove piece.edges[at + 0] == steps[0]
   }
 
-  prove flow.is_walk(path)
-  prove every at in 0..path.size {
-    every earlier in 0..at { links[path[earlier]].from != links[path[at]].from }
-  }
-
-  prove every step in path { links[step].from != links[path[path.size - 1]].to }
+  proof one_chance_at_most(piece, steps, reach, unit < @excess(steps))
+  piece
 }
 
-proof fn joins_by_number(flow: Flow, steps: [Int]) {
-  require flow.is_walk(steps)
-  claim are_joined(flow.network.links, steps)
+proof fn counts_once(steps: [Int], edge: Int) {
+  require steps.all_distinct(step => step)
+  claim steps.count(step => step == edge) == Int(steps.has(edge))
+
+  if steps.size > 0 { counts_once(steps[..steps.size - 1], edge) }
 }
 
-proof fn has_what_it_travels(path: [Int], steps: [Int]) {
-  claim if travels(path, steps) {
-    every step in steps { path.has(step) }
+proof fn one_chance_at_most(piece: Piece, steps: [Int], count: Int, is_whole: Bool) {
+  require count >= 1,
+    every at in 0..count { not piece.could_pass(steps, at) or (at == 0 and is_whole) }
+  claim piece.chances_in(steps, count) <= Int(is_whole)
+
+  if count > 1 { one_chance_at_most(piece, steps, count - 1, is_whole) }
+}
+
+// The fronts of the first `count` units.
+spec fn Flow.fronts(self, steps: [Int], count: Int) -> [Piece] {
+  require @is_stretch(steps), 0 <= count <= @edges[steps[0]].total
+  claim every piece in result { @is_front(piece, steps) and @is_piece(piece) }
+  claim uses(result, steps[0]) == count
+  claim every edge in 0..@edges.size { uses(result, edge) <= min(count, @edges[edge].total) }
+  claim every at in 1..steps.size {
+    avoiding(result, steps[at]) <= max(min(@excess(steps[..at]), count) - @excess(steps[..=at]), 0)
+  }
+
+  claim chances(result, steps) <= min(count, max(@excess(steps), 0))
+
+  if count == 0 { [] } else { @fronts(steps, count - 1) + [@front(steps, count - 1)] }
+}
+
+spec fn is_single(piece: Piece) -> Bool { piece.edges.size == 1 and piece.avoids == -1 }
+
+// Adds single edges until the pieces make up every total. The edges before `edge` are done.
+spec fn Flow.filled_up(self, pieces: [Piece], steps: [Int], edge: Int) -> [Piece] {
+  require @is_stretch(steps), 0 <= edge <= @edges.size
+  require every piece in pieces {
+    @is_piece(piece) and (is_single(piece) or @is_front(piece, steps))
+  }
+
+  require every index, each in @edges {
+    uses(pieces, index) <= each.total
+      and (uses(pieces, index) == each.total or (index >= edge and index != steps[0]))
+  }
+
+  decreases (
+    @edges.size - edge,
+    if edge < @edges.size { @edges[edge].total - uses(pieces, edge) } else { 0 },
+  )
+  claim every piece in result {
+    @is_piece(piece) and (is_single(piece) or @is_front(piece, steps))
+  }
+
+  claim every index, each in @edges { uses(result, index) == each.total }
+  claim every index in 0..@edges.size { avoiding(result, index) == avoiding(pieces, index) }
+  claim chances(result, steps) == chances(pieces, steps)
+
+  if edge == @edges.size { return pieces }
+  if uses(pieces, edge) == @edges[edge].total { return @filled_up(pieces, steps, edge + 1) }
+
+  single = Piece { edges: [edge], avoids: -1 }
+  prove single.edges[0 + 0] != steps[0],
+    not single.could_pass(steps, 0),
+    single.chances_in(steps, 1) == 0
+  prove every index in 0..@edges.size {
+    uses(pieces + [single], index) == uses(pieces, index) + Int(index == edge)
+  }
+
+  @filled_up(pieces + [single], steps, edge)
+}
+
+// Pieces that make up the totals pass a node as often as the totals say.
+proof fn pieces_add_up(flow: Flow, pieces: [Piece], node: Text) {
+  require every piece in pieces { flow.is_piece(piece) }
+  require every index, edge in flow.edges { uses(pieces, index) == edge.total }
+  claim pieces.sum(piece => flow.exits_in(piece.edges, node)) == outflow(flow.edges, node)
+  claim flow.pieces_balance(pieces, node)
+
+  prove every index, edge in flow.edges { load_on(as_trips(pieces), index) == edge.total } by {
+    trips_are_pieces(pieces, index)
+  }
+
+  visits_add_up(flow, as_trips(pieces), node)
+  prove pieces.sum(piece => flow.entries_in(piece.edges, node)) == inflow(flow.edges, node)
+  prove pieces.sum(piece => flow.exits_in(piece.edges, node)) == outflow(flow.edges, node)
+  prove every piece in pieces {
+    flow.exits_in(piece.edges, node) + Int(flow.enters(piece.last(), node))
+      == flow.entries_in(piece.edges, node) + Int(flow.leaves(piece.first(), node))
+  } by {
+    walk_balances(flow, piece.edges, node)
   }
 }
 
-proof fn other_exits_of_first(flow: Flow, step: Int, count: Int) {
-  require 0 <= step < flow.edges.size, 0 <= count <= flow.edges.size
+// Wherever a front is at the node where another has ended, it has come just as far.
+proof fn fronts_agree(flow: Flow, steps: [Int], piece: Piece, other: Piece) {
+  require flow.is_front(piece, steps), flow.is_front(other, steps)
+  claim every at, step in other.edges {
+    flow.edges[step].to != flow.edges[piece.last()].to or at == piece.edges.size - 1
+  }
 
-  spec links = flow.network.links
-  spec totals = links.map(link => link.total)
-  claim range_list(0, count)
-      .sum(edge => if is_other_exit(links, edge, step) { totals.get(edge) else 0 } else { 0 })
-    == outflow(flow.edges[..count], flow.edges[step].from)
-      - if step < count { flow.edges[step].total } else { 0 }
-
-  if count > 0 { other_exits_of_first(flow, step, count - 1) }
-}
-
-proof fn staying_is_excess(flow: Flow, steps: [Int]) {
-  require flow.is_walk(steps)
-
-  spec links = flow.network.links
-  claim staying(links, links.map(link => link.total), steps) == flow.excess(steps)
-
-  if steps.size > 1 {
-    staying_is_excess(flow, steps[..steps.size - 1])
-    starts_with_its_surplus(flow)
-    other_exits_of_first(flow, steps[steps.size - 1], links.size)
+  meets_no_node_twice(flow, piece.edges)
+  meets_no_node_twice(flow, other.edges)
+  prove every at in 0..min(piece.edges.size, other.edges.size) {
+    piece.edges[at] == other.edges[at]
   }
 }
 
-internal proof fn excess_is_enough(flow: Flow, steps: [Int]) {
-  require not flow.has_loop(), flow.is_walk(steps)
-  claim any found: Paths {
-    flow.is_explained_by(found.paths, [])
-      and sent_along(found.paths, steps) == max(flow.excess(steps), 0)
+proof fn only_starts_beside(flow: Flow, route: [Int], edge: Int) {
+  require route.size > 0, 0 <= edge < flow.edges.size
+  require every at in 1..route.size { not flow.is_other_exit(route[at], edge) }
+  claim flow.exits_in(route, flow.edges[edge].from)
+    == route.count(step => step == edge) + Int(flow.is_other_exit(route[0], edge))
+
+  if route.size > 1 { only_starts_beside(flow, route[..route.size - 1], edge) }
+}
+
+// No front uses up another way out of a node where some front avoids an edge.
+proof fn other_ways_are_free(flow: Flow, pieces: [Piece], steps: [Int], front: Piece) {
+  require flow.is_front(front, steps), flow.is_piece(front), front.avoids != -1
+  require every piece in pieces {
+    flow.is_piece(piece) and (is_single(piece) or flow.is_front(piece, steps))
   }
 
-  starts_with_its_surplus(flow)
-  staying_is_excess(flow, steps)
-  spec found = Paths {
-    paths: sparing_paths(flow, flow.network.links.map(link => link.total), steps),
+  require every index, edge in flow.edges { uses(pieces, index) == edge.total }
+
+  spec edge = front.avoids
+  spec node = flow.edges[edge].from
+  claim flow.starting_beside(pieces, edge) == outflow(flow.edges, node) - flow.edges[edge].total
+
+  pieces_add_up(flow, pieces, node)
+  prove every piece in pieces {
+    flow.exits_in(piece.edges, node)
+      == piece.edges.count(step => step == edge) + Int(flow.is_other_exit(piece.first(), edge))
+  } by {
+    if not is_single(piece) { fronts_agree(flow, steps, front, piece) }
+    only_starts_beside(flow, piece.edges, edge)
   }
 
-  excess_is_sent(flow, found.paths, steps)
+  prove uses(pieces, edge) == flow.edges[edge].total
+}
+
+spec fn Flow.sparing_pieces(self, steps: [Int]) -> [Piece] {
+  require @is_stretch(steps)
+  claim @can_splice(result), chances(result, steps) <= max(@excess(steps), 0)
+  claim every index, edge in @edges { uses(result, index) == edge.total }
+
+  fronts = @fronts(steps, @edges[steps[0]].total)
+  pieces = @filled_up(fronts, steps, 0)
+  prove every edge in @edges {
+    @pieces_balance(pieces, edge.from) and @pieces_balance(pieces, edge.to)
+  } by {
+    pieces_add_up(self, pieces, edge.from)
+    pieces_add_up(self, pieces, edge.to)
+  }
+
+  prove every edge in 0..@edges.size { @can_avoid(pieces, edge) } by {
+    if pieces.first_where(piece => piece.avoids == edge) is some(front) {
+      spec at = front.edges.size
+      other_ways_are_free(self, pieces, steps, front)
+      is_within_traffic(self, edge)
+      prove steps[at] == edge, steps[..=at][..at] == steps[..at]
+      prove avoiding(fronts, steps[at]) <= max(@excess(steps[..at]) - @excess(steps[..=at]), 0)
+    } else {
+      prove avoiding(pieces, edge) == 0
+    }
+  }
+
+  prove every piece in pieces {
+    every other in pieces { not @is_other_exit(other.avoids, piece.avoids) }
+  } by {
+    if piece.avoids != -1 and other.avoids != -1 { fronts_agree(self, steps, piece, other) }
+  }
+
+  pieces
+}
+
+// Nothing passes a stretch if one of its edges carries nothing.
+proof fn empty_edge_is_not_passed(trips: [Trip], steps: [Int], at: Int) {
+  require 0 <= at < steps.size, every trip in trips { trip.weight > 0 }
+  claim load_on(trips, steps[at]) >= 0
+  claim if load_on(trips, steps[at]) == 0 {
+    trips.sum(trip => trip.weight * passes_in(trip.edges, steps, trip.edges.size)) == 0
+      and trips.sum(
+        trip => trip.weight * passes_in(trip.edges + trip.edges, steps, trip.edges.size)
+      ) == 0
+  }
+
+  if trips.last() is some(trip) {
+    empty_edge_is_not_passed(trips[..trips.size - 1], steps, at)
+    if trip.edges.count(step => step == steps[at]) == 0 {
+      prove every start in 0..trip.edges.size {
+        not has_at(trip.edges, steps, start) and not has_at(trip.edges + trip.edges, steps, start)
+      } by {
+        prove trip.edges.get(start + at) != steps[at],
+          (trip.edges + trip.edges).get(start + at) != steps[at]
+      }
+
+      prove passes_in(trip.edges, steps, trip.edges.size) == 0,
+        passes_in(trip.edges + trip.edges, steps, trip.edges.size) == 0
+    }
+  }
+}
+
+spec fn Flow.sparing_traffic(self, steps: [Int]) -> Traffic {
+  require @is_stretch(steps) or (@is_walk(steps) and not @carries_flow(steps))
+  claim @is_made_up_of(result), every trip in result.trips { trip.weight == 1 }
+  claim passes_along(result, steps) <= max(@excess(steps), 0)
+
+  at = steps.find_where(step => @edges[step].total <= 0)
+    else return @traffic_from(@sparing_pieces(steps), steps)
+
+  // Any explanation will do.
+  traffic = @traffic_from(@sparing_pieces([steps[at]]), [steps[at]])
+  proof empty_edge_is_not_passed(traffic.trips, steps, at)
+  proof empty_edge_is_not_passed(traffic.round_trips, steps, at)
+  traffic
+}
+
+internal proof fn excess_is_all_that_passes(flow: Flow, steps: [Int]) {
+  require flow.is_stretch(steps) or (flow.is_walk(steps) and not flow.carries_flow(steps))
+  claim any traffic: Traffic {
+    flow.is_made_up_of(traffic) and passes_along(traffic, steps) == max(flow.excess(steps), 0)
+  }
+
+  excess_is_passed(flow, flow.sparing_traffic(steps), steps)
 }

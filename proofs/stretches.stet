@@ -15,85 +15,45 @@ proof fn excess_without_first(flow: Flow, steps: [Int]) {
   if steps.size > 2 { excess_without_first(flow, steps[..steps.size - 1]) }
 }
 
-// Whatever paths explain the flow, they send at least a walk's excess along it.
-internal proof fn excess_is_sent(flow: Flow, paths: [Route], steps: [Int]) {
-  require flow.is_explained_by(paths, []), flow.is_walk(steps)
-  claim sent_along(paths, steps) >= max(flow.excess(steps), 0)
+// Two edges at a node carry no more than its totals between them.
+proof fn two_are_within_traffic(edges: [Edge], one: Int, other: Int) {
+  require every edge in edges { edge.total >= 0 }, 0 <= one < other < edges.size
 
-  spec last = steps[steps.size - 1]
-  prove carried(paths, last) == flow.edges[last].total
-  if steps.size > 1 {
-    spec before = steps[..steps.size - 1]
-    spec node = flow.edges[last].from
-    excess_is_sent(flow, paths, before)
-    visiting_is_limited(flow, paths, node, flow.edges.size)
-    prove every path in paths {
-      Int(travels(path.edges, before)) + Int(path.edges.has(last))
-        <= Int(travels(path.edges, steps)) + Int(visits(flow, path.edges, node, flow.edges.size))
-    } by {
-      goes_on_or_bypasses(flow, path.edges, steps)
-    }
+  spec both = edges[one].total + edges[other].total
+  claim if edges[one].from == edges[other].from { both <= outflow(edges, edges[one].from) }
+  claim if edges[one].to == edges[other].to { both <= inflow(edges, edges[one].to) }
 
-    prove sent_along(paths, before) + carried(paths, last)
-      <= sent_along(paths, steps) + visiting(flow, paths, node, flow.edges.size)
-  }
+  spec rest = edges.without(other)
+  prove rest[one] == edges[one]
+  prove edges[one].total <= outflow(rest, edges[one].from),
+    edges[one].total <= inflow(rest, edges[one].to)
 }
 
-// A path that travels all but a walk's last edge, or travels that edge, visits the node between
-// them. It only does so once, so if it travels both, it travels the whole walk.
-proof fn goes_on_or_bypasses(flow: Flow, path: [Int], steps: [Int]) {
-  require flow.is_path(path), flow.is_walk(steps), steps.size > 1
+// Of two visits to one node by different edges, each bypasses the other.
+proof fn visits_bypass_each_other(flow: Flow, steps: [Int]) {
+  require flow.has_excess(steps), steps.size > 1
 
-  spec before = steps[..steps.size - 1]
+  spec first = steps[0]
   spec last = steps[steps.size - 1]
-  claim if travels(path, before) or path.has(last) {
-    visits(flow, path, flow.edges[last].from, flow.edges.size)
-  }
+  claim flow.edges[first].from != flow.edges[last].from, flow.edges[first].to != flow.edges[last].to
 
-  claim if travels(path, before) and path.has(last) { travels(path, steps) }
+  two_are_within_traffic(flow.edges, min(first, last), max(first, last))
+  excess_without_first(flow, steps)
+  excess_of_part(flow, steps[..steps.size - 1], 0, 1)
+  excess_of_part(flow, steps[1..], steps.size - 2, steps.size - 1)
+}
 
-  prove every at in 0..path.size {
-    if has_at(path, before, at) {
-      visits(flow, path, flow.edges[last].from, flow.edges.size)
-        and (not path.has(last) or has_at(path, steps, at))
+// So a certain stretch is a path or a loop, with no node twice.
+proof fn meets_no_node_twice(flow: Flow, steps: [Int]) {
+  require flow.has_excess(steps)
+  claim every at in 0..steps.size {
+    every earlier in 0..at {
+      flow.edges[steps[earlier]].from != flow.edges[steps[at]].from
+        and flow.edges[steps[earlier]].to != flow.edges[steps[at]].to
     }
   } by {
-    spec end = at + before.size - 1
-    prove path[end] == before[before.size - 1]
-  }
-}
-
-// Every path that visits a sink enters it, and every path that visits any other node leaves it.
-spec fn counts_visit(flow: Flow, edge: Edge, node: Text) -> Bool {
-  if flow.sinks.has(node) { edge.to == node } else { edge.from == node }
-}
-
-// Whether one of the flow's first `count` edges shows that the path visits the node.
-spec fn visits(flow: Flow, path: [Int], node: Text, count: Int) -> Bool {
-  any step in path {
-    0 <= step < min(count, flow.edges.size) and counts_visit(flow, flow.edges[step], node)
-  }
-}
-
-spec fn visiting(flow: Flow, paths: [Route], node: Text, count: Int) -> Int {
-  paths.sum(path => if visits(flow, path.edges, node, count) { path.weight } else { 0 })
-}
-
-proof fn visiting_is_limited(flow: Flow, paths: [Route], node: Text, count: Int) {
-  require flow.is_explained_by(paths, []), 0 <= count <= flow.edges.size
-  claim visiting(flow, paths, node, count)
-    <= if flow.sinks.has(node) {
-      inflow(flow.edges[..count], node)
-    } else {
-      outflow(flow.edges[..count], node)
-    }
-
-  if count > 0 {
-    visiting_is_limited(flow, paths, node, count - 1)
-    spec edge = flow.edges[count - 1]
-    prove visiting(flow, paths, node, count)
-      <= visiting(flow, paths, node, count - 1)
-        + if counts_visit(flow, edge, node) { carried(paths, count - 1) } else { 0 }
+    excess_of_part(flow, steps, earlier, at + 1)
+    visits_bypass_each_other(flow, steps[earlier..=at])
   }
 }
 
