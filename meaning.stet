@@ -253,6 +253,11 @@ pub spec fn has_at(route: [Int], steps: [Int], at: Int) -> Bool {
   0 <= at <= route.size - steps.size and every k in 0..steps.size { route[at + k] == steps[k] }
 }
 
+// Whether the steps are part of a listed stretch, which is read as a ring if it's a loop.
+pub spec fn Flow.covers(self, listed: [Int], steps: [Int]) -> Bool {
+  travels(if @is_round_trip(listed) { listed + listed } else { listed }, steps)
+}
+
 // How much the paths send along the whole of a stretch.
 pub spec fn sent_along(paths: [Route], steps: [Int]) -> Int {
   paths.sum(path => if travels(path.edges, steps) { path.weight } else { 0 })

@@ -47,6 +47,9 @@ fn Flow.way_after(self, edge: Int, widest: [Widest]) -> Int? {
 }
 
 fn Flow.starts_a_strand(self, edge: Int, widest: [Widest]) -> Bool {
+  proved require @has_strands(widest), 0 <= edge < @edges.size
+  claim never panics
+
   node = widest[@network.links[edge].from]
   @network.links[edge].total > 0 and (node.entry is none or node.exit != edge)
 }
@@ -57,18 +60,31 @@ fn Flow.line_of(self, strand: [Int], widest: [Widest]) -> List<Int> {
   claim never panics
   claim terminates
   claim @carries_flow(result)
+  claim every steps: List<Int> {
+    not strand.has(@narrowest_of(steps)) or travels(result, steps)
+  }
 
   before = @lead_in(strand[0], widest)
   after = @lead_out(strand[strand.size - 1], widest)
+  proof parts_make_a_line(self, widest, before, strand, after)
+  spec line = before + strand + after
+  prove line[before.size..before.size + strand.size] == strand
+  prove every steps: List<Int> {
+    if strand.has(@narrowest_of(steps)) { travels(line, steps) }
+  } by {
+    is_on_its_line(self, widest, line, before.size, before.size + strand.size, steps)
+  }
+
   before + strand + after
 }
 
 // It marks the strand's edges, and so a ring ends where it began.
 fn Flow.strand_from(self, head: Int, widest: [Widest], edit is_traced: List<Bool>) -> List<Int> {
-  proved require @has_strands(widest), @carries_flow([head])
+  proved require @has_strands(widest), @carries_flow([head]), is_traced.size == @edges.size
   claim never panics
   claim terminates
-  claim @is_strand(result, widest), result[0] == head
+  claim @is_strand(result, widest), result[0] == head, is_traced.size == @edges.size
+  claim every edge, each in is_traced { each == ((old is_traced)[edge] or result.has(edge)) }
 
   var strand: List<Int> = [head], last = head
   is_traced[head] = true
@@ -76,6 +92,10 @@ fn Flow.strand_from(self, head: Int, widest: [Widest], edit is_traced: List<Bool
       and @way_before(next, widest) == last
       and not is_traced[next] {
     invariant @carries_flow(strand), strand[0] == head, strand[strand.size - 1] == last
+    invariant is_traced.size == @edges.size,
+      strand.size + is_traced.count(each => not each) <= @edges.size
+    invariant every edge, each in is_traced { each == ((old is_traced)[edge] or strand.has(edge)) }
+    invariant @comes_by_widest(strand, widest), @goes_by_widest(strand, widest)
     decreases is_traced.count(each => not each)
 
     is_traced[next] = true
@@ -102,12 +122,15 @@ fn Flow.lead_in(self, edge: Int, widest: [Widest]) -> List<Int> {
       @comes_by_widest(walk, widest),
       walk[0] == first,
       staying == @excess(walk),
-      staying > 0
+      @has_excess(walk)
     invariant walk.size == steps.size + 1,
       walk[steps.size] == edge,
       every at, step in steps { walk[steps.size - 1 - at] == step }
-    decreases @ranks.size - @ranks[@network.links[first].from]
+    decreases @edges.size - steps.size
 
+    proof closes_by_number(self, walk)
+    proof stretch_is_short(self, walk)
+    proof with_one_more(self, walk, earlier)
     proof is_within_traffic(self, earlier)
     proof excess_with_one_more(self, walk, earlier)
     spec walk = [earlier] + walk
@@ -132,9 +155,15 @@ fn Flow.lead_out(self, edge: Int, widest: [Widest]) -> List<Int> {
   while @network.links[last].to != @network.links[edge].from
       and @way_after(last, widest) is some(next)
       and staying > @network.bypassing(next) {
-    invariant ([edge] + steps)[steps.size] == last, staying == @excess([edge] + steps), staying > 0
-    decreases @ranks[@network.links[last].to]
+    invariant ([edge] + steps)[steps.size] == last,
+      staying == @excess([edge] + steps),
+      @has_excess([edge] + steps)
+    invariant @carries_flow([edge] + steps), @goes_by_widest([edge] + steps, widest)
+    decreases @edges.size - steps.size
 
+    proof stretch_is_short(self, [edge] + steps)
+    proof with_one_more(self, [edge] + steps, next)
+    prove [edge] + (steps + [next]) == [edge] + steps + [next]
     proof is_within_traffic(self, next)
     staying -= @network.bypassing(next)
     steps.push(next)

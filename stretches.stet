@@ -126,11 +126,16 @@ pub fn Flow.certain_stretches(self) -> List<Stretch> {
   widest = widest_ways(@network)
   var amounts = Map<List<Int>, Int>(), is_traced = List.filled(@edges.size, false)
   for head in 0..@edges.size {
+    invariant @has_traced(is_traced, amounts)
+
     if @starts_a_strand(head, widest) { @trace_strand(head, widest, edit is_traced, edit amounts) }
   }
 
   // Any strand that's left is a ring, so it can start anywhere.
   for head, link in @network.links {
+    invariant @has_traced(is_traced, amounts)
+    invariant every edge in 0..head { @edges[edge].total <= 0 or is_traced[edge] }
+
     if link.total > 0 and not is_traced[head] {
       @trace_strand(head, widest, edit is_traced, edit amounts)
     }
@@ -149,8 +154,20 @@ fn Flow.trace_strand(
   edit is_traced: List<Bool>,
   edit amounts: Map<List<Int>, Int>,
 ) {
+  proved require @has_strands(widest), @carries_flow([head]), @has_traced(is_traced, amounts)
+  claim never panics
+  claim terminates
+  claim @has_traced(is_traced, amounts), is_traced[head]
+  claim every edge, each in old is_traced { not each or is_traced[edge] }
+
   strand = @strand_from(head, widest, edit is_traced)
-  @add_longest_within(@line_of(strand, widest), widest, edit amounts)
+  line = @line_of(strand, widest)
+  @add_longest_within(line, widest, edit amounts)
+  prove every steps: List<Int> {
+    if @belongs_in_list(steps) and travels(line, steps) { amounts.has(steps) }
+  } by {
+    is_listed_if_within(self, line, steps, amounts)
+  }
 }
 
 // Slides a window along the path. For each last edge, it reaches as far back as is still certain.
@@ -166,28 +183,40 @@ fn Flow.add_longest_within(self, path: [Int], widest: [Widest], edit amounts: Ma
   var first = 0, best = 0, staying = i128(links[path[0]].total)
   for last, edge in path {
     invariant 0 <= first < max(last, 1), staying == @excess(path[first..max(last, 1)])
-    invariant staying > 0, first == 0 or @excess(path[first - 1..last]) <= 0
+    invariant @has_excess(path[first..max(last, 1)]), 0 <= best <= last
+    invariant first == 0 or not @has_excess(path[first - 1..last])
     invariant @are_longest(amounts), every steps, _ in old amounts { amounts.has(steps) }
     invariant every end in 1..=last { @has_longest_ending(path, end, amounts) }
 
     proof is_within_traffic(self, edge)
+    proof window_cant_reach_back(self, path, first, last)
     if last > 0 { staying -= @network.bypassing(edge) }
     while staying <= 0 or (first < last and path[first] == edge) {
       invariant 0 <= first <= last, staying == @excess(path[first..=last])
-      invariant first == 0 or @excess(path[first - 1..=last]) <= 0
+      invariant first == 0 or not @has_excess(path[first - 1..=last])
+      invariant first == last or @has_excess(path[first..last])
       decreases last - first
 
+      proof window_has_excess(self, path, first, last)
       proof is_within_traffic(self, path[first])
       proof excess_without_first(self, path[first..=last])
+      proof excess_of_part(self, path[first + 1..=last], 0, 1)
       staying += @network.merging(path[first])
       first += 1
     }
 
     window = path[first..=last]
+    proof window_has_excess(self, path, first, last)
+    proof only_the_window_is_longest(self, path, first, last + 1)
+    proof best_start_is_busiest(self, window)
+    prove best <= first or window[best - first] == path[best]
+    proof closes_by_number(self, window)
+    proof excess_of_part(self, window, 0, 1)
     if links[edge].to != links[path[first]].from {
       if not @can_grow(window, staying, widest) { amounts[window] = Int(staying) }
     } else if best <= first or not @is_better_start(path[best], path[first]) {
       // The window is a whole loop. Keeping its best start saves a search from each of the others.
+      proof loop_is_longest(self, window)
       best = first + @best_start(window)
       if best == first { amounts[window] = Int(staying) }
     }
@@ -198,6 +227,14 @@ fn Flow.add_longest_within(self, path: [Int], widest: [Widest], edit amounts: Ma
 
 // Whether some of what stays on a stretch must also travel one more edge, at either end.
 fn Flow.can_grow(self, steps: [Int], staying: i128, widest: [Widest]) -> Bool {
+  proved require @has_strands(widest),
+    @has_excess(steps),
+    staying == @excess(steps),
+    not @is_round_trip(steps)
+  claim never panics
+  claim result == not @is_longest_certain(steps)
+
+  proof grows_by_the_widest_way(self, widest, steps)
   (@way_before(steps[0], widest) is some(earlier) and staying > @network.merging(earlier))
     or (@way_after(steps[steps.size - 1], widest) is some(next)
       and staying > @network.bypassing(next))
@@ -206,8 +243,16 @@ fn Flow.can_grow(self, steps: [Int], staying: i128, widest: [Widest]) -> Bool {
 // Where a loop is listed from. Nothing can drop out at the node where a stretch starts and ends, so
 // the amount is largest from the busiest node.
 fn Flow.best_start(self, steps: [Int]) -> Int {
+  proved require @is_stretch(steps)
+  claim never panics
+  claim 0 <= result < steps.size
+  claim every at, step in steps { at == result or @is_better_start(steps[result], step) }
+
   var best = 0
   for at, step in steps {
+    invariant 0 <= best < max(at, 1)
+    invariant every done in 0..at { done == best or @is_better_start(steps[best], steps[done]) }
+
     if @is_better_start(step, steps[best]) { best = at }
   }
 
@@ -215,6 +260,9 @@ fn Flow.best_start(self, steps: [Int]) -> Int {
 }
 
 fn Flow.is_better_start(self, edge: Int, other: Int) -> Bool {
+  proved require 0 <= edge < @edges.size, 0 <= other < @edges.size
+  claim never panics
+
   traffic = @network.traffic(@network.links[edge].from)
   other_traffic = @network.traffic(@network.links[other].from)
   traffic > other_traffic or (traffic == other_traffic and edge < other)

@@ -5,7 +5,7 @@ pub module
 
 part meaning, strands, stretches
 part proofs/exact, proofs/explain, proofs/longest, proofs/no_loops, proofs/passes, proofs/splicing
-part proofs/strands, proofs/stretches
+part proofs/strands, proofs/stretches, proofs/turns
 
 import ./core/ledger { Ledger, no_flow_is_stranded }
 import ./core/loops { LoopSearch }

@@ -3,12 +3,12 @@
 part of unravel
 
 spec fn Flow.are_longest(self, amounts: Map<List<Int>, Int>) -> Bool {
-  every steps, amount in amounts { @is_certain(steps, amount) and @is_longest_certain(steps) }
+  every steps, amount in amounts { @is_certain(steps, amount) and @belongs_in_list(steps) }
 }
 
 spec fn Flow.has_longest_ending(self, path: [Int], end: Int, amounts: Map<List<Int>, Int>) -> Bool {
   end <= path.size and every start in 0..end {
-    not @is_longest_certain(path[start..end]) or amounts.has(path[start..end])
+    not @belongs_in_list(path[start..end]) or amounts.has(path[start..end])
   }
 }
 
@@ -26,6 +26,33 @@ proof fn excess_of_part(flow: Flow, steps: [Int], start: Int, end: Int) {
     excess_of_part(flow, steps[..steps.size - 1], start, end)
   } else if start > 0 {
     excess_of_part(flow, steps[1..], start - 1, end - 1)
+  }
+}
+
+proof fn part_has_excess(flow: Flow, steps: [Int], start: Int, end: Int) {
+  require flow.has_excess(steps), 0 <= start < end <= steps.size
+  claim flow.has_excess(steps[start..end]), flow.excess(steps[start..end]) >= flow.excess(steps)
+
+  // A loop is never just a part of a certain stretch.
+  claim if flow.is_round_trip(steps[start..end]) { start == 0 and end == steps.size }
+
+  excess_of_part(flow, steps, start, end)
+  meets_no_node_twice(flow, steps)
+  prove start == 0 or flow.edges[steps[start - 1]].to == flow.edges[steps[start]].from
+  prove end == steps.size or flow.edges[steps[end - 1]].to == flow.edges[steps[end]].from
+}
+
+// An edge that joins a certain stretch can't be in it already, unless it's going round again.
+proof fn only_a_loop_repeats(flow: Flow, steps: [Int], edge: Int) {
+  require flow.has_excess(steps), 0 <= edge < flow.edges.size
+
+  spec last = steps[steps.size - 1]
+  claim if flow.edges[edge].to == flow.edges[steps[0]].from and steps.has(edge) { edge == last }
+  claim if flow.edges[edge].from == flow.edges[last].to and steps.has(edge) { edge == steps[0] }
+
+  if steps.find_where(step => step == edge) is some(at) {
+    part_has_excess(flow, steps, 0, at + 1)
+    part_has_excess(flow, steps, at, steps.size)
   }
 }
 
@@ -47,21 +74,47 @@ proof fn excess_with_one_more(flow: Flow, steps: [Int], edge: Int) {
 }
 
 proof fn with_one_more(flow: Flow, steps: [Int], edge: Int) {
-  require flow.is_walk(steps), 0 <= edge < flow.edges.size
+  require flow.has_excess(steps), 0 <= edge < flow.edges.size
 
   spec links = flow.network.links
   spec link = links[edge]
   claim flow.has_excess([edge] + steps)
     == (link.to == links[steps[0]].from
+      and not flow.is_round_trip(steps)
       and flow.excess(steps) > flow.network.traffic(link.to) - link.total)
   claim flow.has_excess(steps + [edge])
     == (link.from == links[steps[steps.size - 1]].to
+      and not flow.is_round_trip(steps)
       and flow.excess(steps) > flow.network.traffic(link.from) - link.total)
 
-  prove ([edge] + steps)[1..] == steps, (steps + [edge])[..steps.size] == steps
-  prove flow.is_walk([edge] + steps) == (link.to == links[steps[0]].from)
-  prove flow.is_walk(steps + [edge]) == (link.from == links[steps[steps.size - 1]].to)
-  if flow.is_walk([edge] + steps) { excess_without_first(flow, [edge] + steps) }
+  prove ([edge] + steps)[1..steps.size + 1] == steps, (steps + [edge])[0..steps.size] == steps
+  prove flow.is_walk([edge] + steps) == (link.to == links[steps[0]].from) by {
+    prove ([edge] + steps)[0] == edge, ([edge] + steps)[1] == steps[0]
+  }
+
+  prove flow.is_walk(steps + [edge]) == (link.from == links[steps[steps.size - 1]].to) by {
+    prove (steps + [edge])[steps.size] == edge,
+      (steps + [edge])[steps.size - 1] == steps[steps.size - 1]
+  }
+
+  excess_with_one_more(flow, steps, edge)
+  only_a_loop_repeats(flow, steps, edge)
+  if flow.has_excess([edge] + steps) { part_has_excess(flow, [edge] + steps, 1, steps.size + 1) }
+  if flow.has_excess(steps + [edge]) { part_has_excess(flow, steps + [edge], 0, steps.size) }
+  if not steps.has(edge) {
+    prove ([edge] + steps).all_distinct(step => step), (steps + [edge]).all_distinct(step => step)
+  }
+}
+
+proof fn loop_is_longest(flow: Flow, steps: [Int]) {
+  require flow.has_excess(steps), flow.is_round_trip(steps)
+  claim flow.is_longest_certain(steps)
+
+  prove every edge in 0..flow.edges.size {
+    not flow.has_excess([edge] + steps) and not flow.has_excess(steps + [edge])
+  } by {
+    with_one_more(flow, steps, edge)
+  }
 }
 
 // If any edge can be added at one end of a certain stretch, the widest can.
@@ -90,28 +143,51 @@ proof fn grows_by_the_widest_way(flow: Flow, widest: [Widest], steps: [Int]) {
   }
 }
 
+proof fn window_cant_reach_back(flow: Flow, path: [Int], first: Int, last: Int) {
+  require 0 <= first <= last < path.size, first == 0 or not flow.has_excess(path[first - 1..last])
+  claim first == 0 or not flow.has_excess(path[first - 1..=last])
+
+  if first > 0 and flow.has_excess(path[first - 1..=last]) {
+    part_has_excess(flow, path[first - 1..=last], 0, last - first + 1)
+  }
+}
+
+// The window's first edge is the only one that a new last edge could repeat.
+proof fn window_has_excess(flow: Flow, path: [Int], first: Int, last: Int) {
+  require flow.is_walk(path), 0 <= first <= last < path.size
+  require first == last or flow.has_excess(path[first..last])
+  claim flow.has_excess(path[first..=last])
+    == (flow.excess(path[first..=last]) > 0 and (first == last or path[first] != path[last]))
+  claim first + 1 >= last or flow.has_excess(path[first + 1..last])
+
+  if first < last {
+    only_a_loop_repeats(flow, path[first..last], path[last])
+    prove path[first..=last][0] == path[first], path[first..=last][last - first] == path[last]
+    prove path[first..=last] == path[first..last] + [path[last]]
+  }
+
+  if first + 1 < last { part_has_excess(flow, path[first..last], 1, last - first) }
+}
+
 // A stretch that starts before the window isn't certain, and one that starts inside it can grow.
 proof fn only_the_window_is_longest(flow: Flow, path: [Int], first: Int, end: Int) {
-  require flow.is_walk(path), 0 <= first < end <= path.size, flow.excess(path[first..end]) > 0
-  require first == 0 or flow.excess(path[first - 1..end]) <= 0
-  claim flow.is_walk(path[first..end])
+  require flow.is_walk(path), 0 <= first < end <= path.size, flow.has_excess(path[first..end])
+  require first == 0 or not flow.has_excess(path[first - 1..end])
   claim every start in 0..end {
     start == first or not flow.is_longest_certain(path[start..end])
   } by {
-    if start < first {
-      excess_of_part(flow, path[start..end], first - 1 - start, end - start)
+    if start < first and flow.has_excess(path[start..end]) {
+      part_has_excess(flow, path[start..end], first - 1 - start, end - start)
       prove path[start..end][first - 1 - start..end - start] == path[first - 1..end]
     } else if start > first {
-      excess_of_part(flow, path[first..end], start - 1 - first, end - first)
+      part_has_excess(flow, path[first..end], start - 1 - first, end - first)
       prove path[first..end][start - 1 - first..end - first] == [path[start - 1]] + path[start..end]
     }
   }
 }
 
 proof fn is_listed_if_within(flow: Flow, path: [Int], steps: [Int], amounts: Map<List<Int>, Int>) {
-  require flow.is_longest_certain(steps),
-    travels(path, steps),
-    flow.has_longest_within(path, amounts)
+  require flow.belongs_in_list(steps), travels(path, steps), flow.has_longest_within(path, amounts)
   claim amounts.has(steps)
 
   prove every at in 0..path.size {
@@ -122,33 +198,22 @@ proof fn is_listed_if_within(flow: Flow, path: [Int], steps: [Int], amounts: Map
   }
 }
 
-proof fn carried_walk_is_short(flow: Flow, steps: [Int]) {
-  require flow.first_loop is none, flow.carries_flow(steps)
+// A stretch has no edge twice, so it can't go on for ever.
+proof fn stretch_is_short(flow: Flow, steps: [Int]) {
+  require flow.is_stretch(steps)
   claim steps.size <= flow.edges.size
 
-  only_descends(flow.network.links, flow.edges.map(edge => edge.total), flow.ranks, steps)
-}
-
-// A walk that something must travel has flow on every edge, so it can't go on for ever.
-proof fn certain_walk_is_short(flow: Flow, steps: [Int]) {
-  require not flow.has_loop(), flow.has_excess(steps)
-  claim steps.size <= flow.edges.size
-
-  prove every at, step in steps { flow.edges[step].total > 0 } by {
-    excess_of_part(flow, steps, at, at + 1)
-  }
-
-  carried_walk_is_short(flow, steps)
+  pigeonhole_in_range(steps, step => step, 0, flow.edges.size)
 }
 
 // The steps are at position `at` of a walk that has grown from them.
 internal proof fn grows_to_a_longest(flow: Flow, steps: [Int], grown: [Int], at: Int) {
-  require not flow.has_loop(), flow.has_excess(grown), steps.size > 0, has_at(grown, steps, at)
+  require flow.has_excess(grown), steps.size > 0, has_at(grown, steps, at)
   decreases flow.edges.size - grown.size
-  claim any longest: List<Int> { flow.is_longest_certain(longest) and travels(longest, steps) }
+  claim any listed: List<Int> { flow.belongs_in_list(listed) and flow.covers(listed, steps) }
 
   spec edges = range_list(0, flow.edges.size)
-  certain_walk_is_short(flow, grown)
+  stretch_is_short(flow, grown)
   if edges.find_where(edge => flow.has_excess([edge] + grown)) is some(edge) {
     grows_to_a_longest(flow, steps, [edge] + grown, at + 1)
   } else if edges.find_where(edge => flow.has_excess(grown + [edge])) is some(edge) {
@@ -159,26 +224,27 @@ internal proof fn grows_to_a_longest(flow: Flow, steps: [Int], grown: [Int], at:
         and not flow.has_excess([edge] + grown)
         and not flow.has_excess(grown + [edge])
     }
+
+    is_covered_by_the_list(flow, grown, steps)
   }
 }
 
 internal proof fn longer_has_no_excess(flow: Flow, steps: [Int], longer: [Int]) {
-  require flow.is_longest_certain(steps),
-    flow.is_walk(longer),
-    longer.size > steps.size,
-    travels(longer, steps)
-  claim flow.excess(longer) <= 0
+  require flow.is_longest_certain(steps), longer.size > steps.size, travels(longer, steps)
+  claim not flow.has_excess(longer)
 
   prove every at in 0..longer.size {
-    if has_at(longer, steps, at) { flow.excess(longer) <= 0 }
+    if has_at(longer, steps, at) and flow.has_excess(longer) { false }
   } by {
     spec end = at + steps.size
     if at > 0 {
-      excess_of_part(flow, longer, at - 1, end)
+      part_has_excess(flow, longer, at - 1, end)
       prove longer[at - 1..end] == [longer[at - 1]] + steps
+      prove not flow.has_excess([longer[at - 1]] + steps)
     } else {
-      excess_of_part(flow, longer, at, end + 1)
+      part_has_excess(flow, longer, at, end + 1)
       prove longer[at..end + 1] == steps + [longer[end]]
+      prove not flow.has_excess(steps + [longer[end]])
     }
   }
 }

@@ -60,8 +60,8 @@ proof fn load_has_each_trip(trips: [Trip], edge: Int) {
   if trips.size > 0 { load_has_each_trip(trips[..trips.size - 1], edge) }
 }
 
-proof fn trip_is_path(flow: Flow, traffic: Traffic, trip: Trip) {
-  require flow.first_loop is none, flow.is_made_up_of(traffic)
+internal proof fn trip_is_path(flow: Flow, traffic: Traffic, trip: Trip) {
+  require not flow.has_loop(), flow.is_made_up_of(traffic)
   require traffic.trips.has(trip) or traffic.round_trips.has(trip)
   claim not flow.is_round_trip(trip.edges),
     flow.is_path(trip.edges),
@@ -72,6 +72,7 @@ proof fn trip_is_path(flow: Flow, traffic: Traffic, trip: Trip) {
     load_has_each_trip(traffic.round_trips, step)
   }
 
+  loop_is_known(flow)
   repeats_need_a_loop(flow, trip.edges)
   spec links = flow.network.links
   spec nodes = flow.network.nodes
@@ -122,4 +123,19 @@ internal proof fn excess_is_enough(flow: Flow, steps: [Int]) {
   spec found = Paths { paths: flow.paths_of(traffic.trips) }
   paths_are_trips(flow, found.paths, steps)
   excess_is_sent(flow, found.paths, steps)
+}
+
+// With no loop, any walk that has an excess is a stretch, and none comes back to its start.
+internal proof fn certain_walk_is_a_path(flow: Flow, steps: [Int]) {
+  require not flow.has_loop(), flow.is_walk(steps)
+  claim if flow.excess(steps) > 0 { flow.is_stretch(steps) and not flow.is_round_trip(steps) }
+
+  if flow.excess(steps) > 0 {
+    prove every at, step in steps { flow.edges[step].total > 0 } by {
+      excess_of_part(flow, steps, at, at + 1)
+    }
+
+    loop_is_known(flow)
+    repeats_need_a_loop(flow, steps)
+  }
 }

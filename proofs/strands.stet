@@ -26,6 +26,7 @@ spec fn are_widest(widest: [Widest], numbered: Network, count: Int) -> Bool {
 spec fn Flow.stops_before(self, steps: [Int], widest: [Widest]) -> Bool {
   require @is_walk(steps), are_widest(widest, @network, @edges.size)
 
+  if @is_round_trip(steps) { return true }
   node = @network.links[steps[0]].from
   edge = widest[node].entry else return true
   @excess(steps) <= @network.traffic(node) - @network.links[edge].total
@@ -35,6 +36,7 @@ spec fn Flow.stops_before(self, steps: [Int], widest: [Widest]) -> Bool {
 spec fn Flow.stops_after(self, steps: [Int], widest: [Widest]) -> Bool {
   require @is_walk(steps), are_widest(widest, @network, @edges.size)
 
+  if @is_round_trip(steps) { return true }
   node = @network.links[steps[steps.size - 1]].to
   edge = widest[node].exit else return true
   @excess(steps) <= @network.traffic(node) - @network.links[edge].total
@@ -42,7 +44,7 @@ spec fn Flow.stops_after(self, steps: [Int], widest: [Widest]) -> Bool {
 
 // What all of the argument supposes.
 spec fn Flow.has_strands(self, widest: [Widest]) -> Bool {
-  @first_loop is none and are_widest(widest, @network, @edges.size)
+  are_widest(widest, @network, @edges.size)
 }
 
 spec fn Flow.comes_by_widest(self, steps: [Int], widest: [Widest]) -> Bool {
@@ -57,20 +59,10 @@ spec fn Flow.goes_by_widest(self, steps: [Int], widest: [Widest]) -> Bool {
   every at in 1..steps.size { @way_after(steps[at - 1], widest) == steps[at] }
 }
 
-spec fn Flow.ends_a_strand(self, edge: Int, widest: [Widest]) -> Bool {
-  require 0 <= edge < @edges.size, @has_strands(widest)
-
-  node = widest[@network.links[edge].to]
-  node.exit is none or node.entry != edge
-}
-
 spec fn Flow.is_strand(self, steps: [Int], widest: [Widest]) -> Bool {
   require @has_strands(widest)
 
-  @carries_flow(steps)
-    and @comes_by_widest(steps, widest)
-    and @goes_by_widest(steps, widest)
-    and @ends_a_strand(steps[steps.size - 1], widest)
+  @carries_flow(steps) and @comes_by_widest(steps, widest) and @goes_by_widest(steps, widest)
 }
 
 spec fn Flow.is_lead_in(self, steps: [Int], widest: [Widest]) -> Bool {
@@ -92,19 +84,8 @@ spec fn Flow.is_line(self, line: [Int], start: Int, end: Int, widest: [Widest]) 
     and 0 <= start < end <= line.size
     and (every at in 1..end { @way_before(line[at], widest) == line[at - 1] })
     and (every at in start + 1..line.size { @way_after(line[at - 1], widest) == line[at] })
-    and @ends_a_strand(line[end - 1], widest)
     and @stops_before(line[..=start], widest)
     and @stops_after(line[end - 1..], widest)
-}
-
-// The first edge of an edge's strand.
-spec fn Flow.head_of(self, edge: Int, widest: [Widest]) -> Int {
-  require @has_strands(widest), 0 <= edge < @edges.size
-  decreases @ranks.size - @ranks[@network.links[edge].from]
-  claim 0 <= result < @edges.size, @edges[edge].total == 0 or @starts_a_strand(result, widest)
-
-  node = widest[@network.links[edge].from]
-  if node.entry is some(earlier) and node.exit == edge { @head_of(earlier, widest) } else { edge }
 }
 
 // Where the walk's narrowest edge is.
@@ -118,11 +99,10 @@ spec fn Flow.narrowest_at(self, steps: [Int]) -> Int {
   if @edges[steps[at]].total <= @edges[steps[steps.size - 1]].total { at } else { steps.size - 1 }
 }
 
-// The first edge of the strand whose line has the stretch, or -1 if it isn't certain.
-spec fn Flow.head_for(self, steps: [Int], widest: [Widest]) -> Int {
-  require @has_strands(widest)
+// The stretch's narrowest edge, or -1 if it isn't certain.
+spec fn Flow.narrowest_of(self, steps: [Int]) -> Int {
   claim if @has_excess(steps) {
-    0 <= result < @edges.size and @starts_a_strand(result, widest)
+    0 <= result < @edges.size and @edges[result].total > 0
   } else {
     result == -1
   }
@@ -130,7 +110,14 @@ spec fn Flow.head_for(self, steps: [Int], widest: [Widest]) -> Int {
   if not @has_excess(steps) { return -1 }
   at = @narrowest_at(steps)
   proof excess_of_part(self, steps, at, at + 1)
-  @head_of(steps[at], widest)
+  steps[at]
+}
+
+// Each stretch has been found if its narrowest edge has been traced.
+spec fn Flow.has_traced(self, is_traced: [Bool], amounts: Map<List<Int>, Int>) -> Bool {
+  is_traced.size == @edges.size and @are_longest(amounts) and every steps: List<Int> {
+    not @belongs_in_list(steps) or not is_traced[@narrowest_of(steps)] or amounts.has(steps)
+  }
 }
 
 // An edge that carries most of a node's traffic is the widest there.
@@ -140,21 +127,6 @@ proof fn most_is_widest(flow: Flow, widest: [Widest], edge: Int) {
   spec link = flow.network.links[edge]
   claim if flow.network.bypassing(edge) < link.total { widest[link.from].exit == edge }
   claim if flow.network.merging(edge) < link.total { widest[link.to].entry == edge }
-}
-
-// Where an edge is in the line of its strand.
-spec fn Flow.place_in(self, line: [Int], start: Int, end: Int, widest: [Widest], edge: Int) -> Int {
-  require @is_line(line, start, end, widest), 0 <= edge < @edges.size, @edges[edge].total > 0
-  require @head_of(edge, widest) == line[start]
-  decreases @ranks.size - @ranks[@network.links[edge].from]
-  claim start <= result < end, line[result] == edge
-
-  node = widest[@network.links[edge].from]
-  if node.entry is some(earlier) and node.exit == edge {
-    @place_in(line, start, end, widest, earlier) + 1
-  } else {
-    start
-  }
 }
 
 // The stretch's narrowest edge is `steps[at]`, which is `line[place]`.
@@ -177,7 +149,7 @@ proof fn lines_up(
   spec size = steps.size
   if at < size - 1 {
     spec rest = steps[..size - 1]
-    excess_of_part(flow, steps, 0, size - 1)
+    part_has_excess(flow, steps, 0, size - 1)
     excess_of_part(flow, rest, at, at + 1)
     lines_up(flow, widest, line, start, end, place, rest, at)
     prove flow.network.bypassing(steps[size - 1]) < flow.edges[steps[at]].total
@@ -189,6 +161,8 @@ proof fn lines_up(
       spec shared = end - 1 - place + at
       prove rest[shared..] == line[end - 1..]
       excess_of_part(flow, rest, shared, size - 1)
+      part_has_excess(flow, steps, shared, size - 1)
+      prove steps[shared..size - 1] == line[end - 1..]
       prove false
     }
 
@@ -196,7 +170,7 @@ proof fn lines_up(
   } else if at > 0 {
     spec rest = steps[1..]
     excess_without_first(flow, steps)
-    excess_of_part(flow, steps, 1, size)
+    part_has_excess(flow, steps, 1, size)
     excess_of_part(flow, rest, at - 1, at)
     lines_up(flow, widest, line, start, end, place, rest, at - 1)
     prove flow.network.merging(steps[0]) < flow.edges[steps[at]].total
@@ -207,6 +181,8 @@ proof fn lines_up(
       // The line would have gone back as far as this edge.
       prove rest[..start + 1] == line[..=start]
       excess_of_part(flow, rest, 0, start + 1)
+      part_has_excess(flow, steps, 1, start + 2)
+      prove steps[1..start + 2] == line[..=start]
       prove false
     }
 
@@ -222,11 +198,11 @@ proof fn is_on_its_line(
   end: Int,
   steps: [Int],
 ) {
-  require flow.is_line(line, start, end, widest), flow.head_for(steps, widest) == line[start]
+  require flow.is_line(line, start, end, widest), line[start..end].has(flow.narrowest_of(steps))
   claim travels(line, steps)
 
   spec at = flow.narrowest_at(steps)
-  spec place = flow.place_in(line, start, end, widest, steps[at])
+  spec place = start + (line[start..end].find_where(edge => edge == steps[at]) else 0)
   lines_up(flow, widest, line, start, end, place, steps, at)
 }
 

@@ -83,6 +83,17 @@ proof fn repeats_need_a_loop(flow: Flow, steps: [Int]) {
   }
 }
 
+proof fn closes_by_number(flow: Flow, steps: [Int]) {
+  require flow.is_walk(steps)
+
+  spec start = flow.network.links[steps[0]].from
+  spec end = flow.network.links[steps[steps.size - 1]].to
+  claim flow.is_round_trip(steps) == (start == end)
+
+  prove flow.edges[steps[0]].from == flow.network.nodes[start].name
+  prove flow.edges[steps[steps.size - 1]].to == flow.network.nodes[end].name
+}
+
 // An edge's total is part of the traffic at both its ends.
 proof fn is_within_traffic(flow: Flow, edge: Int) {
   require 0 <= edge < flow.edges.size
