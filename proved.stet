@@ -144,11 +144,6 @@ pub proof fn what_every_explanation_has_is_listed(flow: Flow, steps: [Int]) {
   excess_is_enough(flow, steps)
   certain_walk_is_a_path(flow, steps)
   grows_to_a_longest(flow, steps, steps, 0)
-  prove every other: List<Int> {
-    if flow.has_excess(other) { not flow.is_round_trip(other) }
-  } by {
-    certain_walk_is_a_path(flow, other)
-  }
 }
 
 // Some explanation does without any longer stretch that has a listed one in it.

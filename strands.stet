@@ -68,7 +68,6 @@ fn Flow.line_of(self, strand: [Int], widest: [Widest]) -> List<Int> {
   after = @lead_out(strand[strand.size - 1], widest)
   proof parts_make_a_line(self, widest, before, strand, after)
   spec line = before + strand + after
-  prove line[before.size..before.size + strand.size] == strand
   prove every steps: List<Int> {
     if strand.has(@narrowest_of(steps)) { travels(line, steps) }
   } by {
@@ -92,10 +91,6 @@ fn Flow.strand_from(self, head: Int, widest: [Widest], edit is_traced: List<Bool
       and @way_before(next, widest) == last
       and not is_traced[next] {
     invariant @carries_flow(strand), strand[0] == head, strand[strand.size - 1] == last
-    invariant is_traced.size == @edges.size,
-      strand.size + is_traced.count(each => not each) <= @edges.size
-    invariant every edge, each in is_traced { each == ((old is_traced)[edge] or strand.has(edge)) }
-    invariant @comes_by_widest(strand, widest), @goes_by_widest(strand, widest)
     decreases is_traced.count(each => not each)
 
     is_traced[next] = true
@@ -158,12 +153,10 @@ fn Flow.lead_out(self, edge: Int, widest: [Widest]) -> List<Int> {
     invariant ([edge] + steps)[steps.size] == last,
       staying == @excess([edge] + steps),
       @has_excess([edge] + steps)
-    invariant @carries_flow([edge] + steps), @goes_by_widest([edge] + steps, widest)
     decreases @edges.size - steps.size
 
     proof stretch_is_short(self, [edge] + steps)
     proof with_one_more(self, [edge] + steps, next)
-    prove [edge] + (steps + [next]) == [edge] + steps + [next]
     proof is_within_traffic(self, next)
     staying -= @network.bypassing(next)
     steps.push(next)

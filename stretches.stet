@@ -170,7 +170,8 @@ fn Flow.trace_strand(
   }
 }
 
-// Slides a window along the path. For each last edge, it reaches as far back as is still certain.
+// Slides a window along the path. For each last edge, it reaches as far back as is still certain,
+// and has no edge twice.
 fn Flow.add_longest_within(self, path: [Int], widest: [Widest], edit amounts: Map<List<Int>, Int>) {
   proved require @is_walk(path), every step in path { @edges[step].total > 0 }
   proved require @are_longest(amounts), are_widest(widest, @network, @edges.size)
@@ -184,17 +185,17 @@ fn Flow.add_longest_within(self, path: [Int], widest: [Widest], edit amounts: Ma
   for last, edge in path {
     invariant 0 <= first < max(last, 1), staying == @excess(path[first..max(last, 1)])
     invariant @has_excess(path[first..max(last, 1)]), 0 <= best <= last
-    invariant first == 0 or not @has_excess(path[first - 1..last])
     invariant @are_longest(amounts), every steps, _ in old amounts { amounts.has(steps) }
     invariant every end in 1..=last { @has_longest_ending(path, end, amounts) }
+
+    // The window reaches as far back as it can.
+    invariant first == 0 or not @has_excess(path[first - 1..last])
 
     proof is_within_traffic(self, edge)
     proof window_cant_reach_back(self, path, first, last)
     if last > 0 { staying -= @network.bypassing(edge) }
     while staying <= 0 or (first < last and path[first] == edge) {
       invariant 0 <= first <= last, staying == @excess(path[first..=last])
-      invariant first == 0 or not @has_excess(path[first - 1..=last])
-      invariant first == last or @has_excess(path[first..last])
       decreases last - first
 
       proof window_has_excess(self, path, first, last)
@@ -209,7 +210,6 @@ fn Flow.add_longest_within(self, path: [Int], widest: [Widest], edit amounts: Ma
     proof window_has_excess(self, path, first, last)
     proof only_the_window_is_longest(self, path, first, last + 1)
     proof best_start_is_busiest(self, window)
-    prove best <= first or window[best - first] == path[best]
     proof closes_by_number(self, window)
     proof excess_of_part(self, window, 0, 1)
     if links[edge].to != links[path[first]].from {
@@ -250,9 +250,6 @@ fn Flow.best_start(self, steps: [Int]) -> Int {
 
   var best = 0
   for at, step in steps {
-    invariant 0 <= best < max(at, 1)
-    invariant every done in 0..at { done == best or @is_better_start(steps[best], steps[done]) }
-
     if @is_better_start(step, steps[best]) { best = at }
   }
 

@@ -10,8 +10,8 @@ part proofs/strands, proofs/stretches, proofs/turns
 import ./core/ledger { Ledger, no_flow_is_stranded }
 import ./core/loops { LoopSearch }
 import ./core/network { Link, Network, Node }
-import ./core/surplus { is_peeled, moves_surplus, starts_with_its_surplus, surplus_at }
-import ./core/walks { are_joined, is_open_walk, is_ranked, never_returns, only_descends }
+import ./core/surplus { surplus_at }
+import ./core/walks { is_ranked, never_returns, only_descends }
 import ./core/widest { WidestSearch, outlasts_a_path }
 
 // How much went directly from one node to another. Everything else refers to an edge by its index

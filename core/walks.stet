@@ -2,12 +2,6 @@
 
 import ./network { Link }
 
-// Each edge starts where the one before it ends.
-pub spec fn are_joined(links: [Link], steps: [Int]) -> Bool {
-  (every step in steps { 0 <= step < links.size })
-    and every at in 1..steps.size { links[steps[at - 1]].to == links[steps[at]].from }
-}
-
 // One or more edges in a row, which all have flow left.
 pub spec fn is_open_walk(links: [Link], left: [Int], steps: [Int]) -> Bool {
   steps.size > 0

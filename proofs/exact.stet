@@ -144,13 +144,8 @@ proof fn pieces_add_up(flow: Flow, pieces: [Piece], node: Text) {
   claim pieces.sum(piece => flow.exits_in(piece.edges, node)) == outflow(flow.edges, node)
   claim flow.pieces_balance(pieces, node)
 
-  prove every index, edge in flow.edges { load_on(as_trips(pieces), index) == edge.total } by {
-    trips_are_pieces(pieces, index)
-  }
-
   visits_add_up(flow, as_trips(pieces), node)
   prove pieces.sum(piece => flow.entries_in(piece.edges, node)) == inflow(flow.edges, node)
-  prove pieces.sum(piece => flow.exits_in(piece.edges, node)) == outflow(flow.edges, node)
   prove every piece in pieces {
     flow.exits_in(piece.edges, node) + Int(flow.enters(piece.last(), node))
       == flow.entries_in(piece.edges, node) + Int(flow.leaves(piece.first(), node))
@@ -168,9 +163,6 @@ proof fn fronts_agree(flow: Flow, steps: [Int], piece: Piece, other: Piece) {
 
   meets_no_node_twice(flow, piece.edges)
   meets_no_node_twice(flow, other.edges)
-  prove every at in 0..min(piece.edges.size, other.edges.size) {
-    piece.edges[at] == other.edges[at]
-  }
 }
 
 proof fn only_starts_beside(flow: Flow, route: [Int], edge: Int) {
@@ -203,8 +195,6 @@ proof fn other_ways_are_free(flow: Flow, pieces: [Piece], steps: [Int], front: P
     if not is_single(piece) { fronts_agree(flow, steps, front, piece) }
     only_starts_beside(flow, piece.edges, edge)
   }
-
-  prove uses(pieces, edge) == flow.edges[edge].total
 }
 
 spec fn Flow.sparing_pieces(self, steps: [Int]) -> [Piece] {
@@ -258,9 +248,6 @@ proof fn empty_edge_is_not_passed(trips: [Trip], steps: [Int], at: Int) {
     if trip.edges.count(step => step == steps[at]) == 0 {
       prove every start in 0..trip.edges.size {
         not has_at(trip.edges, steps, start) and not has_at(trip.edges + trip.edges, steps, start)
-      } by {
-        prove trip.edges.get(start + at) != steps[at],
-          (trip.edges + trip.edges).get(start + at) != steps[at]
       }
 
       prove passes_in(trip.edges, steps, trip.edges.size) == 0,

@@ -38,8 +38,6 @@ proof fn part_has_excess(flow: Flow, steps: [Int], start: Int, end: Int) {
 
   excess_of_part(flow, steps, start, end)
   meets_no_node_twice(flow, steps)
-  prove start == 0 or flow.edges[steps[start - 1]].to == flow.edges[steps[start]].from
-  prove end == steps.size or flow.edges[steps[end - 1]].to == flow.edges[steps[end]].from
 }
 
 // An edge that joins a certain stretch can't be in it already, unless it's going round again.
@@ -146,10 +144,6 @@ proof fn grows_by_the_widest_way(flow: Flow, widest: [Widest], steps: [Int]) {
 proof fn window_cant_reach_back(flow: Flow, path: [Int], first: Int, last: Int) {
   require 0 <= first <= last < path.size, first == 0 or not flow.has_excess(path[first - 1..last])
   claim first == 0 or not flow.has_excess(path[first - 1..=last])
-
-  if first > 0 and flow.has_excess(path[first - 1..=last]) {
-    part_has_excess(flow, path[first - 1..=last], 0, last - first + 1)
-  }
 }
 
 // The window's first edge is the only one that a new last edge could repeat.
@@ -160,11 +154,7 @@ proof fn window_has_excess(flow: Flow, path: [Int], first: Int, last: Int) {
     == (flow.excess(path[first..=last]) > 0 and (first == last or path[first] != path[last]))
   claim first + 1 >= last or flow.has_excess(path[first + 1..last])
 
-  if first < last {
-    only_a_loop_repeats(flow, path[first..last], path[last])
-    prove path[first..=last][0] == path[first], path[first..=last][last - first] == path[last]
-    prove path[first..=last] == path[first..last] + [path[last]]
-  }
+  if first < last { only_a_loop_repeats(flow, path[first..last], path[last]) }
 
   if first + 1 < last { part_has_excess(flow, path[first..last], 1, last - first) }
 }
@@ -194,7 +184,6 @@ proof fn is_listed_if_within(flow: Flow, path: [Int], steps: [Int], amounts: Map
     if has_at(path, steps, at) { amounts.has(steps) }
   } by {
     prove path[at..at + steps.size] == steps
-    prove flow.has_longest_ending(path, at + steps.size, amounts)
   }
 }
 
@@ -243,7 +232,6 @@ internal proof fn longer_has_no_excess(flow: Flow, steps: [Int], longer: [Int]) 
       prove not flow.has_excess([longer[at - 1]] + steps)
     } else {
       part_has_excess(flow, longer, at, end + 1)
-      prove longer[at..end + 1] == steps + [longer[end]]
       prove not flow.has_excess(steps + [longer[end]])
     }
   }

@@ -8,14 +8,7 @@ proof fn passes_once(route: [Int], steps: [Int], count: Int) {
   require route.all_distinct(step => step), steps.size > 0, count >= 0
   claim passes_in(route, steps, count) == Int(any at in 0..count { has_at(route, steps, at) })
 
-  if count > 0 {
-    passes_once(route, steps, count - 1)
-    prove every at in 0..count {
-      if has_at(route, steps, at) { route[at] == steps[0] }
-    } by {
-      prove route[at + 0] == steps[0]
-    }
-  }
+  if count > 0 { passes_once(route, steps, count - 1) }
 }
 
 spec fn trips_of(paths: [Route]) -> [Trip] {
@@ -32,7 +25,6 @@ proof fn paths_are_trips(flow: Flow, paths: [Route], steps: [Int]) {
   if paths.last() is some(path) {
     spec rest = paths[..paths.size - 1]
     paths_are_trips(flow, rest, steps)
-    prove trips_of(paths) == trips_of(rest) + [Trip { edges: path.edges, weight: path.weight }]
     passes_once(path.edges, steps, path.edges.size)
     prove every edge in 0..flow.edges.size {
       load_on(trips_of(paths), edge) == carried(paths, edge)
@@ -109,11 +101,9 @@ internal proof fn excess_is_enough(flow: Flow, steps: [Int]) {
       and sent_along(found.paths, steps) == max(flow.excess(steps), 0)
   }
 
-  loop_is_known(flow)
   repeats_need_a_loop(flow, steps)
   spec traffic = flow.sparing_traffic(steps)
   if traffic.round_trips.first() is some(trip) { trip_is_path(flow, traffic, trip) }
-  prove traffic.round_trips.is_empty()
   prove every trip in traffic.trips {
     flow.is_path(trip.edges) and trip.edges.size <= flow.edges.size
   } by {

@@ -135,7 +135,6 @@ proof fn passes_of_trip(flow: Flow, route: [Int], steps: [Int]) {
   passes_of_one_edge(route, steps[0], route.size)
   passes_overlap(flow, route, steps, route.size)
   walk_balances(flow, route, node)
-  prove if has_at(route, steps[1..], 0) { route[0] == steps[1] and flow.leaves(route[0], node) }
 }
 
 proof fn passes_of_round_trip(flow: Flow, route: [Int], steps: [Int]) {
@@ -147,7 +146,6 @@ proof fn passes_of_round_trip(flow: Flow, route: [Int], steps: [Int]) {
   claim route.count(step => step == steps[0]) + passes_in(twice, rest, route.size)
     <= passes_in(twice, steps, route.size) + flow.visits(route, node)
 
-  prove flow.is_walk(twice), twice[..route.size] == route
   passes_of_one_edge(twice, steps[0], route.size)
   passes_overlap(flow, twice, steps, route.size)
   walk_balances(flow, route, node)
@@ -155,9 +153,6 @@ proof fn passes_of_round_trip(flow: Flow, route: [Int], steps: [Int]) {
     if rest.size > route.size {
       prove rest[0] == twice[0], rest[route.size] == twice[route.size], false
     }
-
-    prove every k in 0..rest.size { twice[route.size + k] == twice[k] }
-    prove has_at(twice, rest, route.size)
   }
 }
 
@@ -171,19 +166,8 @@ proof fn stretch_is_passed(flow: Flow, traffic: Traffic, steps: [Int]) {
   spec rounds = traffic.round_trips
   prove load_on(trips, first) + load_on(rounds, first) == flow.edges[first].total
   if steps.size == 1 {
-    prove steps == [first]
     prove every trip in trips {
       passes_in(trip.edges, steps, trip.edges.size) == trip.edges.count(step => step == first)
-    } by {
-      passes_of_one_edge(trip.edges, first, trip.edges.size)
-    }
-
-    prove every trip in rounds {
-      passes_in(trip.edges + trip.edges, steps, trip.edges.size)
-        == trip.edges.count(step => step == first)
-    } by {
-      passes_of_one_edge(trip.edges + trip.edges, first, trip.edges.size)
-      prove (trip.edges + trip.edges)[..trip.edges.size] == trip.edges
     }
   } else {
     spec node = flow.edges[first].to
@@ -206,8 +190,6 @@ proof fn visits_are_limited(flow: Flow, traffic: Traffic, node: Text) {
 
   spec all = traffic.trips + traffic.round_trips
   visits_add_up(flow, all, node)
-  prove flow.visiting(all, node)
-    == if flow.sources.has(node) { outflow(flow.edges, node) } else { inflow(flow.edges, node) }
 }
 
 proof fn passes_of_trips(flow: Flow, trips: [Trip], steps: [Int]) {
@@ -243,8 +225,6 @@ internal proof fn excess_is_passed(flow: Flow, traffic: Traffic, steps: [Int]) {
   require flow.is_made_up_of(traffic), flow.is_walk(steps)
   require flow.is_stretch(steps) or not flow.carries_flow(steps)
   claim passes_along(traffic, steps) >= max(flow.excess(steps), 0)
-
-  prove passes_along(traffic, steps) >= 0
 
   if flow.is_stretch(steps) {
     stretch_is_passed(flow, traffic, steps)

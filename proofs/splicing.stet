@@ -114,9 +114,6 @@ spec fn Flow.is_next_splice(self, pieces: [Piece], at: Int, next: Int) -> Bool {
 proof fn splice_keeps_balance(flow: Flow, pieces: [Piece], at: Int, next: Int, node: Text) {
   require flow.is_next_splice(pieces, at, next), flow.pieces_balance(pieces, node)
   claim flow.pieces_balance(spliced(pieces, at, next), node)
-
-  spec both = joined(pieces[at], pieces[next])
-  prove both.first() == pieces[at].first(), both.last() == pieces[next].last()
 }
 
 proof fn splice_keeps_a_way(flow: Flow, pieces: [Piece], at: Int, next: Int, edge: Int) {
@@ -125,30 +122,11 @@ proof fn splice_keeps_a_way(flow: Flow, pieces: [Piece], at: Int, next: Int, edg
   require flow.avoid_one_exit(pieces), flow.can_avoid(pieces, edge)
   claim flow.can_avoid(spliced(pieces, at, next), edge)
 
-  spec after = spliced(pieces, at, next)
-  prove joined(pieces[at], pieces[next]).first() == pieces[at].first()
-  prove avoiding(after, edge) == avoiding(pieces, edge) - Int(pieces[at].avoids == edge)
-  prove flow.starting_beside(after, edge)
-    == flow.starting_beside(pieces, edge) - Int(flow.is_other_exit(pieces[next].first(), edge))
-  if flow.is_other_exit(pieces[next].first(), edge) {
-    if pieces.first_where(piece => piece.avoids == edge) is some(piece) {
-      prove flow.can_follow(piece, pieces[next])
-      prove pieces[at].avoids == edge
-    } else {
-      prove avoiding(pieces, edge) == 0
-    }
+  // If the splice uses up another way out, it's for a piece that avoids the edge, while any does.
+  if flow.is_other_exit(pieces[next].first(), edge)
+      and pieces.first_where(each => each.avoids == edge) is some(piece) {
+    prove flow.can_follow(piece, pieces[next]), pieces[at].avoids == edge
   }
-}
-
-proof fn splice_keeps_pieces(flow: Flow, pieces: [Piece], at: Int, next: Int) {
-  require flow.is_next_splice(pieces, at, next), flow.avoid_one_exit(pieces)
-  require every piece in pieces { flow.is_piece(piece) }
-  claim every piece in spliced(pieces, at, next) { flow.is_piece(piece) }
-  claim flow.avoid_one_exit(spliced(pieces, at, next))
-
-  spec both = joined(pieces[at], pieces[next])
-  prove flow.is_walk(both.edges), both.last() == pieces[next].last()
-  prove flow.avoid_one_exit(pieces.with_item_at(at, both))
 }
 
 proof fn splice_can_go_on(flow: Flow, pieces: [Piece], at: Int, next: Int) {
@@ -156,12 +134,10 @@ proof fn splice_can_go_on(flow: Flow, pieces: [Piece], at: Int, next: Int) {
   claim flow.can_splice(spliced(pieces, at, next))
 
   spec after = spliced(pieces, at, next)
-  splice_keeps_pieces(flow, pieces, at, next)
   prove every edge in flow.edges {
     flow.pieces_balance(after, edge.from) and flow.pieces_balance(after, edge.to)
   } by {
     splice_keeps_balance(flow, pieces, at, next, edge.from)
-    splice_keeps_balance(flow, pieces, at, next, edge.to)
   }
 
   prove every edge in 0..flow.edges.size { flow.can_avoid(after, edge) } by {
@@ -179,12 +155,8 @@ proof fn joining_adds_no_chance(piece: Piece, next: Piece, steps: [Int], count: 
 
   if count > 0 {
     joining_adds_no_chance(piece, next, steps, count - 1)
-    if joined(piece, next).could_pass(steps, count - 1) {
-      if count <= size {
-        prove piece.could_pass(steps, count - 1)
-      } else {
-        prove next.could_pass(steps, count - 1 - size)
-      }
+    if count > size and joined(piece, next).could_pass(steps, count - 1) {
+      prove next.could_pass(steps, count - 1 - size)
     }
   }
 }
@@ -196,16 +168,6 @@ proof fn passes_were_chances(piece: Piece, steps: [Int]) {
   claim passes_in(piece.edges, steps, size) <= piece.chances_in(steps, size)
   claim if piece.first() != piece.avoids {
     passes_in(piece.edges + piece.edges, steps, size) <= piece.chances_in(steps, size)
-  }
-
-  prove every at in 0..size {
-    if has_at(piece.edges, steps, at) { piece.could_pass(steps, at) }
-  }
-
-  prove every at in 0..size {
-    if piece.first() != piece.avoids and has_at(piece.edges + piece.edges, steps, at) {
-      piece.could_pass(steps, at)
-    }
   }
 }
 
@@ -254,10 +216,6 @@ spec fn Flow.is_made_from(self, traffic: Traffic, pieces: [Piece], steps: [Int])
     and passes_along(traffic, steps) <= chances(pieces, steps)
 }
 
-proof fn trips_are_pieces(pieces: [Piece], edge: Int) {
-  claim load_on(as_trips(pieces), edge) == uses(pieces, edge)
-}
-
 proof fn all_are_trips(flow: Flow, pieces: [Piece], steps: [Int]) {
   require flow.can_splice(pieces)
   require every next in pieces {
@@ -270,16 +228,8 @@ proof fn all_are_trips(flow: Flow, pieces: [Piece], steps: [Int]) {
     is_whole_trip(flow, pieces, at)
   }
 
-  prove every edge in 0..flow.edges.size {
-    load_on(as_trips(pieces), edge) == uses(pieces, edge)
-  } by {
-    trips_are_pieces(pieces, edge)
-  }
-
   prove every piece in pieces {
     passes_in(piece.edges, steps, piece.edges.size) <= piece.chances_in(steps, piece.edges.size)
-  } by {
-    passes_were_chances(piece, steps)
   }
 }
 
@@ -302,9 +252,6 @@ proof fn undo_joining(
     pieces[at].edges.size + pieces[next].edges.size,
   )
   prove chances(spliced(pieces, at, next), steps) <= chances(pieces, steps)
-  prove every edge in 0..flow.edges.size {
-    uses(spliced(pieces, at, next), edge) == uses(pieces, edge)
-  }
 }
 
 spec fn with_round_trip(traffic: Traffic, piece: Piece) -> Traffic {

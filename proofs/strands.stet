@@ -217,20 +217,4 @@ proof fn parts_make_a_line(
   require flow.is_lead_in(before + [strand[0]], widest),
     flow.is_lead_out([strand[strand.size - 1]] + after, widest)
   claim flow.is_line(before + strand + after, before.size, before.size + strand.size, widest)
-
-  spec line = before + strand + after
-  spec start = before.size
-  spec end = before.size + strand.size
-  spec first = before + [strand[0]]
-  spec last = [strand[strand.size - 1]] + after
-  prove every at in 0..line.size {
-    line[at]
-      == if at <= start {
-        first[at]
-      } else if at < end {
-        strand[at - start]
-      } else {
-        last[at - end + 1]
-      }
-  }
 }

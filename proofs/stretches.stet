@@ -22,11 +22,6 @@ proof fn two_are_within_traffic(edges: [Edge], one: Int, other: Int) {
   spec both = edges[one].total + edges[other].total
   claim if edges[one].from == edges[other].from { both <= outflow(edges, edges[one].from) }
   claim if edges[one].to == edges[other].to { both <= inflow(edges, edges[one].to) }
-
-  spec rest = edges.without(other)
-  prove rest[one] == edges[one]
-  prove edges[one].total <= outflow(rest, edges[one].from),
-    edges[one].total <= inflow(rest, edges[one].to)
 }
 
 // Of two visits to one node by different edges, each bypasses the other.

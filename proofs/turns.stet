@@ -11,7 +11,6 @@ proof fn excess_of_two(flow: Flow, before: [Int], after: [Int]) {
       + flow.excess(after)
       - max(inflow(flow.edges, node), outflow(flow.edges, node))
 
-  prove (before + after)[..before.size + after.size - 1] == before + after[..after.size - 1]
   if after.size > 1 { excess_of_two(flow, before, after[..after.size - 1]) }
 }
 
@@ -26,9 +25,6 @@ proof fn excess_when_turned(flow: Flow, steps: [Int], start: Int) {
   if start > 0 {
     excess_of_two(flow, steps[..start], steps[start..])
     excess_of_two(flow, steps[start..], steps[..start])
-    prove steps[..start] + steps[start..] == steps
-  } else {
-    prove turned(steps, start) == steps
   }
 }
 
@@ -48,18 +44,6 @@ proof fn best_start_is_busiest(flow: Flow, steps: [Int]) {
   }
 }
 
-proof fn turns_to_a_loop(flow: Flow, steps: [Int], start: Int) {
-  require flow.is_round_trip(steps), flow.is_stretch(steps), 0 <= start < steps.size
-
-  spec other = turned(steps, start)
-  claim other.size == steps.size,
-    every at, step in other {
-      step == steps[if start + at < steps.size { start + at } else { start + at - steps.size }]
-    }
-
-  claim flow.is_round_trip(other), flow.is_stretch(other)
-}
-
 proof fn is_within_turned(steps: [Int], start: Int, inner: [Int]) {
   require 0 <= start < steps.size, travels(steps, inner)
 
@@ -67,9 +51,6 @@ proof fn is_within_turned(steps: [Int], start: Int, inner: [Int]) {
   claim travels(twice, inner)
 
   prove twice == steps[start..] + steps + steps[..start]
-  prove every at in 0..steps.size {
-    if has_at(steps, inner, at) { has_at(twice, inner, steps.size - start + at) }
-  }
 }
 
 proof fn best_turn_is_listed(flow: Flow, steps: [Int], best: Int) {
@@ -77,9 +58,7 @@ proof fn best_turn_is_listed(flow: Flow, steps: [Int], best: Int) {
   require every at, step in steps { at == best or flow.is_better_start(steps[best], step) }
   claim flow.belongs_in_list(turned(steps, best)), flow.is_round_trip(turned(steps, best))
 
-  turns_to_a_loop(flow, steps, best)
   excess_when_turned(flow, steps, best)
-  prove best == 0 or flow.is_better_start(steps[best], steps[0])
   loop_is_longest(flow, turned(steps, best))
   best_start_is_busiest(flow, turned(steps, best))
 }
@@ -93,25 +72,12 @@ proof fn is_covered_by_the_list(flow: Flow, longest: [Int], steps: [Int]) {
     spec best = flow.best_start(longest)
     best_turn_is_listed(flow, longest, best)
     is_within_turned(longest, best, steps)
-    is_listed_and_covers(flow, turned(longest, best), steps)
-  } else {
-    is_listed_and_covers(flow, longest, steps)
   }
-}
-
-proof fn is_listed_and_covers(flow: Flow, found: [Int], steps: [Int]) {
-  require flow.belongs_in_list(found), flow.covers(found, steps), found.size <= flow.edges.size
-  claim any listed: List<Int> { flow.belongs_in_list(listed) and flow.covers(listed, steps) }
 }
 
 internal proof fn has_one_best_start(flow: Flow, steps: [Int], start: Int) {
   require flow.belongs_in_list(steps), flow.is_round_trip(steps), 0 < start < steps.size
   claim not flow.belongs_in_list(turned(steps, start))
 
-  turns_to_a_loop(flow, steps, start)
-  best_start_is_busiest(flow, steps)
   best_start_is_busiest(flow, turned(steps, start))
-  prove turned(steps, start)[0] == steps[start],
-    turned(steps, start)[steps.size - start] == steps[0]
-  prove flow.is_better_start(steps[0], steps[start])
 }
