@@ -1,6 +1,6 @@
 # unravel
 
-Sometimes only the totals on each link are known, such as parcels moved or visitors passed along. This Stet package breaks those totals into a short list of weighted paths and loops. Many explanations may fit, so for a flow with no loops it also says how much must travel a stretch whichever one is true.
+Sometimes only the totals on each link are known, such as parcels moved or visitors passed along. This Stet package breaks those totals into a short list of weighted paths and loops. Many explanations may fit, so it also says how much must travel a stretch whichever one is true.
 
 Add it to a project with `stet add PATH/TO/THIS/FOLDER flows/unravel`.
 
@@ -38,8 +38,8 @@ demo/main.stet is a longer example. Build it with `stet build demo/main.stet -o 
 |-|-|
 | `Flow.new(edges, sources, sinks)` | Checks the totals. If they don't balance, it fails with `:unbalanced(report)`, which lists each such node with its inflow, outflow and gap. It also refuses a negative total, and a node that's both a source and a sink. |
 | `flow.explain()` | Takes out the loops, and then the widest path again and again. The result is short, but may not be the shortest. Which of equally wide paths it takes isn't promised, but the same input always gives the same answer. |
-| `flow.must_travel(edges)` | The least that any explanation sends along those edges in a row. It fails with `HasLoop` if the flow has a loop. |
-| `flow.certain_stretches()` | The stretches that every explanation contains, each as long as it can be, with the largest amounts first. It fails with `HasLoop` too. |
+| `flow.must_travel(edges)` | The least that any explanation sends along those edges in a row. It fails if they don't join. It's 0 if one of them carries nothing, and otherwise it fails with `:repeated_edge` if one is there twice. |
+| `flow.certain_stretches()` | The stretches that every explanation contains, each as long as it can be, with the largest amounts first. None has an edge twice, and a whole loop is listed from only one start. |
 | `flow.nodes_along(edges)` | The names of the nodes that a route or a stretch passes. It panics if an index isn't an edge's, or the edges don't join. |
 | `flow.edges_along(nodes)` | The edges through those nodes. It fails if there's no edge between two of them, or more than one. |
 
@@ -47,9 +47,48 @@ Routes and stretches refer to edges by their indexes in your list. Edges may be 
 
 **If one link is listed several times, say once for each day, add those totals up first.** Two edges between the same nodes count as different links, such as road and rail, so less is certain of each than of their sum. Above, if port > hub were listed twice with 35 each, nothing would have to travel either of those edges and then hub > south, although 30 must travel port > hub > south. `edges_along` would also refuse port, hub, since it couldn't tell which edge you meant.
 
+**A depot that both sends and receives needs two names,** such as the sink "depot in" and the source "depot out". Otherwise its deliveries will look like traffic passing through. If 10 parcels go from the port to the depot and stay there, and the depot sends 10 of its own to a shop, the totals balance under one name, and you'll be told that 10 must travel port > depot > shop.
+
+## Traffic with loops
+
+Visitors go back a page, and parcels are returned. So for `must_travel` and `certain_stretches`, an explanation is any set of these that adds up to the totals:
+- Trips from a source to a sink, which may pass any node or edge more than once.
+- Round trips, which end where they began and may also repeat nodes and edges. They needn't meet any trip, and a stretch may run across any point of one.
+
+```stet
+import flows/unravel { Edge, Flow }
+
+fn main() {
+  edges = [
+    Edge { from: "ad", to: "home", total: 1 },
+    Edge { from: "home", to: "item", total: 4 },
+    Edge { from: "item", to: "home", total: 3 },
+    Edge { from: "item", to: "paid", total: 1 },
+  ]
+
+  flow = Flow.new(edges, sources: ["ad"], sinks: ["paid"])
+
+  // 3: home > item > home
+  // 1: ad > home > item
+  // 1: home > item > paid
+  for stretch in flow.certain_stretches() {
+    Console.print("{stretch.amount}: {flow.nodes_along(stretch.edges).join(" > ")}")
+  }
+
+  // 0, although `explain` gives just this path, and one loop.
+  Console.print("{flow.must_travel(flow.edges_along(["ad", "home", "item", "paid"]))}")
+}
+```
+
+**Amounts count passes, and not people,** as the totals do. Here 3 must travel home > item > home, and that may be one visitor going back three times. A trip of weight 2 that travels a stretch three times counts 6 there.
+
+**A path from `explain` may not be certain,** even if it's the only one. `explain` takes the loops out first, so its paths never go back. But the one visitor may have gone back from the item before paying, and then nobody traveled ad > home > item > paid in a row.
+
+A loop may be certain the whole way round from several starts, and not always for the same amount. It's listed once, from the start with the largest amount, or in a tie from its lowest edge index. So read a listed loop as a ring: item > home > item is certain too. Loops that use different parallel edges are different loops.
+
 ## Speed
 
-`Flow.new` takes up to a second for a million edges. `certain_stretches` takes time in proportion to the number of edges plus the length of its answer, apart from sorting it, and 0.4 s for a million short stretches. `must_travel` and `edges_along` only look at the edges or nodes that you give them.
+`Flow.new` takes up to a second for a million edges. `certain_stretches` takes time in proportion to the number of edges plus the length of its answer, apart from sorting it, and 0.4 s for a million short stretches. That's so with loops too, however large their totals are, and a loop of a million edges takes 0.2 s. `must_travel` and `edges_along` only look at the edges or nodes that you give them.
 
 `explain` is quick at a busy hub, whichever way its traffic goes, and its time there grows about in proportion to the edges. It takes 0.2 s for 10,000 suppliers and 100,000 customers, and 0.5 s for twice as many. Finding the loops costs no more than the flow's size plus the loops' lengths.
 
@@ -65,9 +104,11 @@ Elsewhere, one path can cost a search of much of the network. These shapes are k
 - `Flow.new` accepts exactly the totals that balance, have none that's negative, and have no node that's both a source and a sink. It keeps them unchanged. Otherwise it names the first negative total, or else the first source that's also a sink, or else all the nodes that don't balance and no others, each once and with its true gap.
 - The paths and loops from `explain` add up to exactly each edge's total, and there are no more of them than edges that carry flow. Each path leads from a source to a sink, each loop closes, neither passes a node twice, and each carries something.
 - All the loops are taken out, so the paths make none between them. Each path is the widest that the loops and the earlier paths leave room for.
-- `must_travel` and `certain_stretches` fail with `HasLoop` just when some loop has flow on all its edges, and they name the nodes of such a loop. Otherwise `certain_stretches` always answers, and `must_travel` does for any edges that join.
-- `must_travel` is exact. No explanation sends less along the stretch, and some explanation sends just that much.
-- Every explanation contains each stretch from `certain_stretches`, and its amount is what `must_travel` says. None is repeated or could be longer, and whatever every explanation contains is in the list, or is part of a stretch that is.
+- `certain_stretches` always answers. `must_travel` answers for any edges that join, unless they all carry flow and one is there twice. Then it names the first to be met a second time.
+- `must_travel` is exact, with loops or without. No explanation sends less along the stretch, and some explanation sends just that much.
+- Every explanation contains each stretch from `certain_stretches`, and its amount is what `must_travel` says. None is repeated, has an edge twice, or could be longer without one. A loop is listed from only one start, which has the largest amount, and in a tie the lowest edge index.
+- Whatever has no edge twice and is in every explanation is part of a listed stretch, reading a listed loop as a ring. If it can't be made longer, it's listed itself, unless it's a listed loop from another start.
+- In a flow with no loops, every trip is a path that passes no node twice, and there are no round trips. All of the above holds for explanations by such paths alone, and `must_travel` answers for any edges that join.
 - `edges_along` succeeds just when it's given two or more nodes with exactly one edge from each to the next, and returns those edges.
 - The names from `nodes_along` are always a trip along just the edges that it was given. It doesn't panic for edges that join, and that they do is checked on every call.
 
@@ -79,8 +120,8 @@ Elsewhere, one path can cost a search of much of the network. These shapes are k
 - Which loops are taken out. Those of random flows of up to 41 nodes are compared with a plain search.
 - That the same input gives the same explanation, even where paths tie. The compiler also checks that `Flow.new` and `explain` use no clock, random numbers or anything else outside their arguments.
 - The order of the certain stretches, on random flows of that size, and the order of the gaps, on examples.
-- Which `StretchError` is given and what it names, and the wording of every failure.
-- That the work of `certain_stretches` is in proportion to the flow and the answer, and that `edges_along` and `must_travel` don't slow down in a large flow, on many shapes of flow.
+- Which of the other `StretchError`s is given and what it names, and the wording of every failure.
+- That the work of `certain_stretches` is in proportion to the flow and the answer, and that `edges_along` and `must_travel` don't slow down in a large flow, on many shapes of flow, with loops and without.
 - That the work of `explain` is in proportion to the flow and the answer when it finds loops, and at busy hubs, on many shapes of each.
 
-The tests also compare small random flows with a model that tries every path and every explanation, and test/large.stet runs flows of up to a million edges.
+The tests also compare small random flows with a model that tries every path, trip and round trip and every explanation, and test/large.stet runs flows of up to a million edges.

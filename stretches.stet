@@ -7,9 +7,9 @@
 // Tomescu call it the excess flow, in "Safety and Completeness in Flow Decompositions for RNA
 // Assembly".
 //
-// That holds with loops too, if no edge is in the stretch twice. A stretch that passes a node and
-// comes back to it has no excess, since each visit bypasses the other. So a certain stretch is a
-// path that meets no node twice, or just one whole turn of a loop.
+// That holds with loops too, if no edge is in the stretch twice. A stretch that leaves a node
+// twice, or enters one twice, has no excess, since each visit bypasses the other. So a certain
+// stretch is a path that meets no node twice, or just one whole turn of a loop.
 
 part of unravel
 

@@ -42,7 +42,8 @@ pub type Flow {
   pub readonly sources: List<Text>,
   pub readonly sinks: List<Text>,
   internal readonly network: Network,
-  // The edges of one of the flow's loops, if it has any.
+  // The edges of one of the flow's loops, if it has any. Without one, `must_travel` has less to
+  // check.
   first_loop: List<Int>?,
   // If it has none, an order of its nodes that shows so.
   ranks: ProofOnly<List<Int>>,

@@ -107,6 +107,14 @@ test "a part of a listed loop is listed too, if it can't be made longer" {
   expect listed(flow) == "3 [4], 3 [5], 2 [3, 0], 2 [6], 2 [7], 2 [8], 2 [9], 1 [0, 1, 2, 3]"
 }
 
+test "a depot with one name looks like traffic passing through, and with two it doesn't" {
+  one = Flow.new(edges_of("port>depot=10 depot>shop=10"), ["port"], ["shop"])
+  expect listed(one) == "10 [0, 1]"
+
+  two = Flow.new(edges_of("port>in=10 out>shop=10"), ["port", "out"], ["in", "shop"])
+  expect listed(two) == "10 [0], 10 [1]"
+}
+
 // The model tries every order in which the traffic could pass, so there can't be much of it.
 fn small_flow(seed: u64) -> Flow {
   var rng = random.new(seed)
