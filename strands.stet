@@ -55,13 +55,13 @@ fn Flow.starts_a_strand(self, edge: Int, widest: [Widest]) -> Bool {
 }
 
 // As much of the strand's line as a certain stretch could use.
-fn Flow.line_of(self, strand: [Int], widest: [Widest]) -> List<Int> {
+fn Flow.line_of(self, take strand: List<Int>, widest: [Widest]) -> List<Int> {
   proved require @has_strands(widest), @is_strand(strand, widest)
   claim never panics
   claim terminates
   claim @carries_flow(result)
   claim every steps: List<Int> {
-    not strand.has(@narrowest_of(steps)) or travels(result, steps)
+    not (old strand).has(@narrowest_of(steps)) or travels(result, steps)
   }
 
   before = @lead_in(strand[0], widest)
