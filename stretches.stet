@@ -24,6 +24,7 @@ pub type StretchError =
   | repeated_edge(Int)  // It holds the first edge to be met a second time.
   | no_edge_between(Text, Text)
   | several_edges_between(Text, Text)  // Give such a stretch by its edges, to say which is meant.
+  | repeated_step(Text, Text)          // It holds the first step to be met a second time.
 
 // The edges that lead through two or more named nodes in turn.
 pub fn Flow.edges_along(self, nodes: [Text]) -> List<Int> fails StretchError {
@@ -43,7 +44,7 @@ pub fn Flow.edges_along(self, nodes: [Text]) -> List<Int> fails StretchError {
     match @network.edges_between(nodes[at - 1], nodes[at]) {
       none => fail :no_edge_between(nodes[at - 1], nodes[at])
       some(:only(edge)) => steps.push(edge)
-      some(:several) => fail :several_edges_between(nodes[at - 1], nodes[at])
+      some(:several(_)) => fail :several_edges_between(nodes[at - 1], nodes[at])
     }
   }
 
@@ -87,6 +88,34 @@ pub fn Flow.must_travel(self, steps: [Int]) -> Int fails StretchError {
 
     proof is_within_traffic(self, steps[at])
     staying = Int(max(staying - @network.bypassing(steps[at]), 0))
+  }
+
+  staying
+}
+
+// How much must travel through two or more named nodes in a row, whichever explanation is true, and
+// by whichever edges. It counts passes. That can be more than the sum of what must travel each way,
+// and more than fits in an Int. A step from one name to the next can't come twice, unless some step
+// carries nothing.
+pub fn Flow.must_travel_through(self, nodes: [Text]) -> i128 fails StretchError {
+  if nodes.size < 2 { fail :too_short }
+
+  // Each step's first edge stands for all of its edges, as if it carried their sum.
+  var steps = List<Int>()
+  for at in 1..nodes.size {
+    found = @network.edges_between(nodes[at - 1], nodes[at])
+      else fail :no_edge_between(nodes[at - 1], nodes[at])
+    steps.push(found.first())
+  }
+
+  pooled = @network.pooled
+  if steps.any(step => pooled[step] == 0) { return 0 }
+  if first_repeat(steps) is some(step) { fail :repeated_step(@edges[step].from, @edges[step].to) }
+
+  var staying = pooled[steps[0]]
+  for at in 1..steps.size {
+    bypassing = @network.traffic(@network.links[steps[at]].from) - pooled[steps[at]]
+    staying = max(staying - bypassing, 0)
   }
 
   staying
@@ -274,6 +303,9 @@ StretchError is Shown {
       :repeated_edge(index) => "edge {index} is in the stretch more than once"
       :no_edge_between(from, to) => "no edge leads from \"{from}\" to \"{to}\""
       :several_edges_between(from, to) => "more than one edge leads from \"{from}\" to \"{to}\""
+      :repeated_step(from, to) => {
+        "the step from \"{from}\" to \"{to}\" is in the stretch more than once"
+      }
     }
   }
 }

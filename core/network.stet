@@ -7,14 +7,22 @@ pub data Link { from: Size, to: Size, total: Int }
 
 pub data Node { name: Text, role: Role, inflow: i128, outflow: i128 }
 
-// Which edge leads directly from one node to another.
-pub type Direct = only(Int) | several
+// Which edge leads directly from one node to another. If several do, it holds the first of them.
+pub type Direct = only(Int) | several(Int)
+
+pub fn Direct.first(self) -> Int {
+  match self {
+    :only(edge) | :several(edge) => edge
+  }
+}
 
 pub type Network {
   pub readonly nodes: List<Node>,
   pub readonly links: List<Link>,
   // The edges that leave each node, in the order that they were given.
   pub readonly exits: List<List<Int>>,
+  // For the first edge from one node to another, what all the edges between the two carry.
+  pub readonly pooled: List<i128>,
   // A node's number is the position of its name.
   numbers: Map<Text, ()>,
   // It has each pair of nodes that an edge joins. A hub has too many exits to search on each
@@ -25,6 +33,7 @@ pub type Network {
   claim @exits.size == @nodes.size, are_exits_of(@exits, @links)
   claim @numbers.keys() == @nodes.map(node => node.name)
   claim is_index_of(@direct, @links)
+  claim @pooled.size == @links.size, are_pooled(@pooled, @links)
 
 // Numbers the nodes in the order in which the edges first name them.
 pub fn Network.new(edges: [Edge], sources: [Text], sinks: [Text]) -> Network {
@@ -63,13 +72,8 @@ pub fn Network.new(edges: [Edge], sources: [Text], sinks: [Text]) -> Network {
     Node { name, role, inflow: inflows[node], outflow: outflows[node] }
   })
 
-  Network {
-    nodes,
-    links,
-    exits: exits_by_node(links, names.size),
-    numbers,
-    direct: index_by_ends(links),
-  }
+  (direct, pooled) = index_by_ends(links)
+  Network { nodes, links, exits: exits_by_node(links, names.size), pooled, numbers, direct }
 }
 
 // Which edge leads directly from one named node to another, or none if no edge does.
@@ -79,9 +83,9 @@ pub fn Network.edges_between(self, from: Str, to: Str) -> Direct? {
     none => every edge in 0..@links.size { not @joins(edge, from, to) }
     some(:only(edge)) => @joins(edge, from, to)
       and every other in 0..@links.size { other == edge or not @joins(other, from, to) }
-    some(:several) => any edge in 0..@links.size {
-      @joins(edge, from, to) and any other in 0..edge { @joins(other, from, to) }
-    }
+    some(:several(edge)) => @joins(edge, from, to)
+      and (every other in 0..edge { not @joins(other, from, to) })
+      and any other in edge + 1..@links.size { @joins(other, from, to) }
   }
 
   @direct.get((try @numbers.position(from), try @numbers.position(to)))
@@ -108,18 +112,23 @@ fn exits_by_node(links: [Link], node_count: Size) -> List<List<Int>> {
   exits
 }
 
-fn index_by_ends(links: [Link]) -> Map<(Size, Size), Direct> {
-  claim is_index_of(result, links)
+fn index_by_ends(links: [Link]) -> (Map<(Size, Size), Direct>, List<i128>) {
+  claim is_index_of(result.0, links), result.1.size == links.size, are_pooled(result.1, links)
 
-  var direct = Map<(Size, Size), Direct>()
+  var direct = Map<(Size, Size), Direct>(), pooled = links.map(link => i128(link.total))
   for edge, link in links {
     invariant is_index_of(direct, links[..edge])
 
     ends = (link.from, link.to)
-    direct[ends] = if direct.has(ends) { :several } else { :only(edge) }
+    if direct.get(ends)?.first() is some(first) {
+      direct[ends] = :several(first)
+      pooled[first] += link.total
+    } else {
+      direct[ends] = :only(edge)
+    }
   }
 
-  direct
+  (direct, pooled)
 }
 
 fn number_nodes(edges: [Edge]) -> (Map<Text, ()>, List<Link>) {
@@ -175,17 +184,34 @@ spec fn has_ends(links: [Link], edge: Int, ends: (Size, Size)) -> Bool {
   0 <= edge < links.size and links[edge].from == ends.0 and links[edge].to == ends.1
 }
 
-// Each pair of nodes that's joined has its one edge, or is marked as having several.
+spec fn is_first_link(links: [Link], edge: Int) -> Bool {
+  0 <= edge < links.size and every other in 0..edge {
+    not has_ends(links, other, (links[edge].from, links[edge].to))
+  }
+}
+
+spec fn are_pooled(pooled: [i128], links: [Link]) -> Bool {
+  links.size <= pooled.size and every edge, link in links {
+    not is_first_link(links, edge) or pooled[edge] == carried_between(links, link.from, link.to)
+  }
+}
+
+spec fn carried_between(links: [Link], from: Int, to: Int) -> Int {
+  links.sum(link => if link.from == from and link.to == to { link.total } else { 0 })
+}
+
+// Each pair of nodes that's joined has its first edge, and is marked if it has several.
 spec fn is_index_of(direct: Map<(Size, Size), Direct>, links: [Link]) -> Bool {
   (every edge, link in links {
-    direct.get((link.from, link.to)) is some(found) and (found is :several or found == :only(edge))
+    direct.get((link.from, link.to)) is some(found)
+      and (found is :several(_) or found == :only(edge))
   })
     and every ends, found in direct {
       match found {
         :only(edge) => has_ends(links, edge, ends)
-        :several => any edge in 0..links.size {
-          has_ends(links, edge, ends) and any other in 0..edge { has_ends(links, other, ends) }
-        }
+        :several(edge) => has_ends(links, edge, ends)
+          and is_first_link(links, edge)
+          and any other in edge + 1..links.size { has_ends(links, other, ends) }
       }
     }
 }
