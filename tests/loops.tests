@@ -1,9 +1,8 @@
 // Stretches in flows that have loops.
 
-import random
 import unravel { Flow }
 import ./model
-import ./samples { Shape, edges_of, flow_of, parcel_flow, parcels, random_flow }
+import ./samples { edges_of, flow_of, parcel_flow, parcels, small_flow_with_loops }
 
 // One visitor in a thousand goes back a page.
 fn shop() -> Flow {
@@ -115,28 +114,13 @@ test "a depot with one name looks like traffic passing through, and with two it 
   expect listed(two) == "10 [0], 10 [1]"
 }
 
-// The model tries every order in which the traffic could pass, so there can't be much of it.
-fn small_flow(seed: u64) -> Flow {
-  var rng = random.new(seed)
-  loop {
-    flow = random_flow(edit rng, Shape {
-      nodes: 2 + rng.below(5),
-      paths: rng.below(3),
-      loops: 1 + rng.below(2),
-      max_weight: 3,
-    })
-
-    if flow.edges.sum(edge => edge.total) <= 11 { return flow }
-  }
-}
-
 test "what must travel a stretch is the fewest passes that any explanation makes" (seed: u64) {
-  flow = small_flow(seed)
+  flow = small_flow_with_loops(seed)
   for steps, least in model.least_passes(flow.edges) { expect flow.must_travel(steps) == least }
 }
 
 test "the list has just the longest stretches that every explanation passes" (seed: u64) {
-  flow = small_flow(seed)
+  flow = small_flow_with_loops(seed)
   always = model.least_passes(flow.edges).filter((_, least) => least > 0)
   longest = always.filter((steps, _) => {
     not always.any((other, _) => other != steps and model.contains(other, steps))

@@ -155,6 +155,30 @@ pub fn least_passes(edges: [Edge]) -> Map<List<Int>, Int> {
   Map.of_pairs(List.filled_by(all.size, at => (copy all[at], least[at])))
 }
 
+// Like `least_passes`, for each run of names that has no step twice. A pass counts whichever edges
+// it takes.
+pub fn least_passes_through(edges: [Edge]) -> Map<List<Text>, Int> {
+  all = walks(edges)
+  var ways = Map<List<Text>, List<Int>>()
+  for at, walk in all {
+    if Set.of(walk.map(step => (copy edges[step].from, copy edges[step].to))).size == walk.size {
+      ways.get_or_insert([start_of(edges, walk)] + walk.map(step => copy edges[step].to), [])
+        .push(at)
+    }
+  }
+
+  var routes = Set<Passes>(), known = Map<List<Int>, List<Int>?>()
+  add_routes(edges, [], all, edit routes)
+  by_names = Set.of(routes.map(route => {
+    Passes { ..route, stretches: ways.map((_, each) => each.sum(at => route.stretches[at])) }
+  }))
+
+  least = least_passes_along(edges, by_names.keys(), ways.size, edit known)
+    else panic("totals that balance have an explanation")
+  names = ways.keys()
+  Map.of_pairs(List.filled_by(names.size, at => (copy names[at], least[at])))
+}
+
 // Adds each trip and round trip that begins with the walk, and that the totals have room for.
 fn add_routes(edges: [Edge], walk: [Int], all: [List<Int>], edit routes: Set<Passes>) {
   for step, edge in edges {

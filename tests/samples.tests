@@ -56,6 +56,21 @@ pub fn random_flow(edit rng: random.Rng, shape: Shape) -> Flow {
   Flow.new(edges, sources.map(node => "{node}"), sinks.map(node => "{node}"))
 }
 
+// The model tries every order in which the traffic could pass, so there can't be much of it.
+pub fn small_flow_with_loops(seed: u64) -> Flow {
+  var rng = random.new(seed)
+  loop {
+    flow = random_flow(edit rng, Shape {
+      nodes: 2 + rng.below(5),
+      paths: rng.below(3),
+      loops: 1 + rng.below(2),
+      max_weight: 3,
+    })
+
+    if flow.edges.sum(edge => edge.total) <= 11 { return flow }
+  }
+}
+
 // A ring, and a few trips that join it and leave it. Some of those go back to where they joined.
 pub fn random_ring(edit rng: random.Rng) -> Flow {
   size = 1 + rng.below(10)

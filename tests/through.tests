@@ -1,7 +1,11 @@
 // Asking about a stretch by its nodes' names, whichever edges join them.
 
-import unravel { Flow }
-import ./samples { edges_of, flow_of, parcel_flow, parcels }
+import random
+import unravel { Edge, Flow }
+import ./model
+import ./samples {
+  Shape, edges_of, flow_of, parcel_flow, parcels, random_flow, small_flow_with_loops,
+}
 
 // The amount, or the refusal, for names that have spaces between them.
 fn answer(flow: Flow, names: Str) -> Text {
@@ -86,4 +90,60 @@ test "an amount can be more than fits in an Int" {
 
   flow = flow_of("s>a={huge} a>t={huge} ".repeat(3) + "s>a=7 a>b=7 b>t=7")
   expect answer(flow, "s a t") == "27000000000000000000" and answer(flow, "s a b t") == "7"
+}
+
+// The same traffic, with some edges' totals shared out among parallel edges.
+fn split_up(flow: Flow, edit rng: random.Rng) -> Flow {
+  var edges = copy flow.edges
+  for _ in 0..flow.edges.size {
+    at = rng.below(edges.size)
+    share = rng.below(edges[at].total + 1)
+    edges[at].total -= share
+    edges.push(Edge { ..edges[at], total: share })
+  }
+
+  rng.shuffle(edit edges)
+  Flow.new(edges, flow.sources, flow.sinks)
+}
+
+test "the amount is the fewest passes that any explanation makes through the nodes" (seed: u64) {
+  var rng = random.new(seed)
+  flow = split_up(small_flow_with_loops(seed), edit rng)
+  for names, least in model.least_passes_through(flow.edges) {
+    expect flow.must_travel_through(names) == least
+  }
+}
+
+// The same traffic, with no more than one edge from one node to another.
+fn added_up(flow: Flow) -> Flow {
+  var totals = Map<(Text, Text), Int>()
+  for edge in flow.edges { totals.get_or_insert((edge.from, edge.to), 0) += edge.total }
+  Flow.new(totals.map(((from, to), total) => Edge { from, to, total }), flow.sources, flow.sinks)
+}
+
+test "names give what single edges do, however those are then split up" (seed: u64) {
+  var rng = random.new(seed)
+  single = added_up(random_flow(edit rng, Shape {
+    nodes: 2 + rng.below(20),
+    paths: rng.below(8),
+    loops: each(0, 1 + rng.below(6)),
+    max_weight: [2, 1000, 1_000_000_000_000][rng.below(3)],
+  }))
+
+  flow = if each(false, true) { split_up(single, edit rng) } else { single }
+  indexes = List.filled_by(single.edges.size, at => at)
+  var steps = List<Int>(), onward = indexes
+  while steps.size < 8 and rng.choice(onward) is some(step) {
+    steps.push(step)
+    names = single.nodes_along(steps)
+    amount = single.must_travel(steps) catch :repeated_edge(edge) {
+      Edge { from, to, .. } = single.edges[edge]
+      expect answer(flow, names.join(" "))
+        == "the step from \"{from}\" to \"{to}\" is in the stretch more than once"
+      return
+    }
+
+    expect flow.must_travel_through(names) == amount
+    onward = indexes.filter(next => single.edges[next].from == single.edges[step].to)
+  }
 }
