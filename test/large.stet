@@ -1,5 +1,6 @@
 // Runs large flows of awkward shapes through the built package, and prints how long each call
-// takes. It fails if `explain` or `certain_stretches` takes far longer than it should.
+// takes. It fails if `explain`, `certain_stretches` or `must_travel_through` takes far longer than
+// it should.
 
 import random
 import tasks { Limits }
@@ -225,6 +226,17 @@ fn run_pages(count: Int) {
   }
 }
 
+// A long way, where each step has a road that carries nothing and a railway that carries 5.
+fn run_by_names(length: Int) {
+  names = List.filled_by(length + 1, at => "n{at}")
+  edges = List.filled_by(2 * length, at => link(names[at / 2], names[at / 2 + 1], at % 2 * 5))
+  flow = Flow.new(edges, [names[0]], [names[length]])
+  started = Clock.monotonic()
+  amount = tasks.isolated(patience, () => flow.must_travel_through(names))
+  Console.print("{names.size} names answered in {Clock.monotonic() - started}")
+  if amount != 5 { fail Wrong { what: "5 must go through all the names" } }
+}
+
 fn main() {
   run("chain", chain(1_000_000))
   run("hub", hub(100_000))
@@ -241,6 +253,7 @@ fn main() {
 
   for length in [100_000, 1_000_000] { run_way_back(length) }
   for count in [100_000, 333_333] { run_pages(count) }
+  for length in [100_000, 1_000_000] { run_by_names(length) }
 
   // This is beyond `explain`, which listing the stretches mustn't depend on.
   Console.print("forks:")

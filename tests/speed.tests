@@ -157,6 +157,31 @@ test "asking about one edge takes a fixed amount of work, whatever is around it"
     == flow.edges.map(edge => if counts[(edge.from, edge.to)] == 1 { edge.total } else { -1 })
 }
 
+test "asking by names takes a fixed amount of work for each name, however many edges a step has" {
+  var journey = Journey { rng: random.new(1) }
+  for _ in 0..2 { journey.add(each(Section.all)) }
+  flow = journey.flow()
+
+  var sums = Map<(Text, Text), Int>()
+  for edge in flow.edges { sums.get_or_insert((edge.from, edge.to), 0) += edge.total }
+
+  amounts = tasks.isolated(Limits { cpu: :total(1us * flow.edges.size) }, () => {
+    flow.edges.map(edge => flow.must_travel_through([edge.from, edge.to]))
+  })
+
+  expect amounts == flow.edges.map(edge => i128(sums[(edge.from, edge.to)]))
+}
+
+test "asking by names doesn't slow down with the number of ways to make the trip" {
+  var journey = Journey { rng: random.new(1) }
+  journey.add_stages(1000, lanes: each(1, 2, 30))
+  flow = journey.flow()
+
+  names = Set.of(flow.edges.map(edge => edge.from)).keys() + ["t"]
+  limits = Limits { cpu: :total(1us * names.size) }
+  expect tasks.isolated(limits, () => flow.must_travel_through(names)) == travelers
+}
+
 // Explains the flow again, and may only take a fixed time for each edge of the flow and the answer.
 fn expect_quick_explanation(flow: Flow, per_edge: Duration) {
   explanation = flow.explain()
