@@ -145,6 +145,57 @@ pub spec fn Flow.has_one_edge(self, from: Text, to: Text) -> Bool {
   }
 }
 
+pub spec fn Flow.has_edge(self, from: Text, to: Text) -> Bool {
+  any edge in @edges { edge.from == from and edge.to == to }
+}
+
+// What all the edges from one node to the other carry.
+pub spec fn total_between(edges: [Edge], from: Text, to: Text) -> Int {
+  edges.sum(edge => if edge.from == from and edge.to == to { edge.total } else { 0 })
+}
+
+// Each step, which is the move from one name to the next, has an edge.
+pub spec fn Flow.has_every_step(self, nodes: [Text]) -> Bool {
+  every at in 1..nodes.size { @has_edge(nodes[at - 1], nodes[at]) }
+}
+
+pub spec fn Flow.is_first_missing_step(self, from: Text, to: Text, nodes: [Text]) -> Bool {
+  not @has_edge(from, to) and any at in 1..nodes.size {
+    nodes[at - 1] == from and nodes[at] == to and @has_every_step(nodes[..at])
+  }
+}
+
+pub spec fn Flow.has_empty_step(self, nodes: [Text]) -> Bool {
+  any at in 1..nodes.size { total_between(@edges, nodes[at - 1], nodes[at]) == 0 }
+}
+
+// Whether the step that ends at that position has been made before.
+pub spec fn repeats_at(nodes: [Text], at: Int) -> Bool {
+  at < nodes.size and any earlier in 1..at {
+    nodes[earlier - 1] == nodes[at - 1] and nodes[earlier] == nodes[at]
+  }
+}
+
+pub spec fn has_repeated_step(nodes: [Text]) -> Bool {
+  any at in 1..nodes.size { repeats_at(nodes, at) }
+}
+
+pub spec fn is_first_repeated_step(from: Text, to: Text, nodes: [Text]) -> Bool {
+  any at in 1..nodes.size {
+    nodes[at - 1] == from
+      and nodes[at] == to
+      and repeats_at(nodes, at)
+      and every earlier in 1..at { not repeats_at(nodes, earlier) }
+  }
+}
+
+// The names that `must_travel_through` answers for.
+pub spec fn Flow.can_ask_about(self, nodes: [Text]) -> Bool {
+  nodes.size >= 2
+    and @has_every_step(nodes)
+    and (@has_empty_step(nodes) or not has_repeated_step(nodes))
+}
+
 // How much the routes send along an edge. No path or loop has an edge twice.
 pub spec fn carried(routes: [Route], edge: Int) -> Int {
   routes.sum(route => if route.edges.has(edge) { route.weight } else { 0 })
@@ -208,6 +259,18 @@ pub spec fn Flow.excess(self, steps: [Int]) -> Int {
 
   traffic = max(inflow(@edges, edge.from), outflow(@edges, edge.from))
   @excess(steps[..steps.size - 1]) - (traffic - edge.total)
+}
+
+// What makes the first step, less all that could turn off before the last name.
+pub spec fn Flow.excess_through(self, nodes: [Text]) -> Int {
+  if nodes.size < 2 { return 0 }
+
+  from = nodes[nodes.size - 2]
+  total = total_between(@edges, from, nodes[nodes.size - 1])
+  if nodes.size == 2 { return total }
+
+  traffic = max(inflow(@edges, from), outflow(@edges, from))
+  @excess_through(nodes[..nodes.size - 1]) - (traffic - total)
 }
 
 pub spec fn Flow.has_excess(self, steps: [Int]) -> Bool {

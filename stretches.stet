@@ -98,22 +98,42 @@ pub fn Flow.must_travel(self, steps: [Int]) -> Int fails StretchError {
 // and more than fits in an Int. A step from one name to the next can't come twice, unless some step
 // carries nothing.
 pub fn Flow.must_travel_through(self, nodes: [Text]) -> i128 fails StretchError {
+  claim never panics
+  claim terminates
+  claim succeeds == @can_ask_about(nodes)
+  claim (fails :too_short) == (nodes.size < 2)
+  claim (fails :no_edge_between(_, _)) == not @has_every_step(nodes)
+  claim if fails :no_edge_between(from, to) { @is_first_missing_step(from, to, nodes) }
+  claim (fails :repeated_step(_, _))
+    == (@has_every_step(nodes) and not @has_empty_step(nodes) and has_repeated_step(nodes))
+  claim if fails :repeated_step(from, to) { is_first_repeated_step(from, to, nodes) }
+  claim if succeeds {
+    result == if @has_empty_step(nodes) { 0 } else { max(@excess_through(nodes), 0) }
+  }
+
   if nodes.size < 2 { fail :too_short }
 
   // Each step's first edge stands for all of its edges, as if it carried their sum.
   var steps = List<Int>()
   for at in 1..nodes.size {
+    invariant @are_first_edges(steps, nodes[..at]), @has_every_step(nodes[..at])
+
+    proof joins_by_name(self, nodes[at - 1], nodes[at])
     found = @network.edges_between(nodes[at - 1], nodes[at])
       else fail :no_edge_between(nodes[at - 1], nodes[at])
     steps.push(found.first())
   }
 
   pooled = @network.pooled
+  proof pooled_by_name(self, steps, nodes)
+  proof steps_repeat_with_edges(self, steps, nodes)
   if steps.any(step => pooled[step] == 0) { return 0 }
   if first_repeat(steps) is some(step) { fail :repeated_step(@edges[step].from, @edges[step].to) }
 
   var staying = pooled[steps[0]]
   for at in 1..steps.size {
+    invariant staying == max(@excess_through(nodes[..=at]), 0)
+
     bypassing = @network.traffic(@network.links[steps[at]].from) - pooled[steps[at]]
     staying = max(staying - bypassing, 0)
   }

@@ -4,12 +4,12 @@
 pub module
 
 part meaning, strands, stretches
-part proofs/exact, proofs/explain, proofs/longest, proofs/no_loops, proofs/passes, proofs/splicing
-part proofs/strands, proofs/stretches, proofs/turns
+part proofs/exact, proofs/explain, proofs/longest, proofs/no_loops, proofs/passes, proofs/pooling
+part proofs/splicing, proofs/strands, proofs/stretches, proofs/turns
 
 import ./core/ledger { Ledger, no_flow_is_stranded }
 import ./core/loops { LoopSearch }
-import ./core/network { Link, Network, Node }
+import ./core/network { Link, Network, Node, carried_between }
 import ./core/surplus { surplus_at }
 import ./core/walks { is_ranked, never_returns, only_descends }
 import ./core/widest { WidestSearch, outlasts_a_path }

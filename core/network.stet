@@ -118,6 +118,9 @@ fn index_by_ends(links: [Link]) -> (Map<(Size, Size), Direct>, List<i128>) {
   var direct = Map<(Size, Size), Direct>(), pooled = links.map(link => i128(link.total))
   for edge, link in links {
     invariant is_index_of(direct, links[..edge])
+    invariant pooled.size == links.size, are_pooled(pooled, links[..edge])
+    invariant every later in edge..links.size { pooled[later] == links[later].total }
+    invariant every total in pooled { total.abs() <= (edge + 1) << 63 }
 
     ends = (link.from, link.to)
     if direct.get(ends)?.first() is some(first) {
@@ -196,7 +199,7 @@ spec fn are_pooled(pooled: [i128], links: [Link]) -> Bool {
   }
 }
 
-spec fn carried_between(links: [Link], from: Int, to: Int) -> Int {
+pub spec fn carried_between(links: [Link], from: Int, to: Int) -> Int {
   links.sum(link => if link.from == from and link.to == to { link.total } else { 0 })
 }
 

@@ -1,0 +1,89 @@
+// Why each step's first edge can stand for all of its edges.
+
+part of unravel
+
+spec fn Flow.are_parallel(self, edge: Int, other: Int) -> Bool {
+  0 <= edge < @edges.size
+    and 0 <= other < @edges.size
+    and @edges[edge].from == @edges[other].from
+    and @edges[edge].to == @edges[other].to
+}
+
+spec fn Flow.is_first_edge(self, edge: Int) -> Bool {
+  0 <= edge < @edges.size and every other in 0..edge { not @are_parallel(other, edge) }
+}
+
+spec fn Flow.are_first_edges(self, steps: [Int], nodes: [Text]) -> Bool {
+  @passes(steps, nodes) and every step in steps { @is_first_edge(step) }
+}
+
+proof fn joins_by_name(flow: Flow, from: Text, to: Text) {
+  claim every index, edge in flow.edges {
+    flow.network.joins(index, from, to) == (edge.from == from and edge.to == to)
+  }
+}
+
+proof fn step_is_within_traffic(edges: [Edge], from: Text, to: Text) {
+  require every edge in edges { edge.total >= 0 }
+  claim 0 <= total_between(edges, from, to) <= outflow(edges, from)
+}
+
+proof fn first_edge_is_pooled(flow: Flow, edge: Int) {
+  require flow.is_first_edge(edge)
+
+  spec ends = flow.edges[edge]
+  claim flow.network.pooled[edge] == total_between(flow.edges, ends.from, ends.to)
+
+  spec links = flow.network.links
+  prove every index, link in links {
+    (link.from == links[edge].from and link.to == links[edge].to) == flow.are_parallel(index, edge)
+      and link.total == flow.edges[index].total
+  }
+
+  prove carried_between(links, links[edge].from, links[edge].to)
+    == total_between(flow.edges, ends.from, ends.to)
+}
+
+// The network's numbers for those edges are the totals of the steps and of the nodes.
+proof fn pooled_by_name(flow: Flow, steps: [Int], nodes: [Text]) {
+  require flow.are_first_edges(steps, nodes)
+
+  spec pooled = flow.network.pooled
+  claim every at, step in steps {
+    node = flow.network.nodes[flow.network.links[step].from]
+    pooled[step] == total_between(flow.edges, nodes[at], nodes[at + 1])
+      and node.name == nodes[at]
+      and 0 <= pooled[step] <= node.outflow
+  } by {
+    first_edge_is_pooled(flow, step)
+    step_is_within_traffic(flow.edges, nodes[at], nodes[at + 1])
+  }
+
+  claim flow.has_empty_step(nodes) == any step in steps { pooled[step] == 0 }
+}
+
+proof fn steps_repeat_with_edges(flow: Flow, steps: [Int], nodes: [Text]) {
+  require flow.are_first_edges(steps, nodes)
+  claim has_repeated_step(nodes) == not steps.all_distinct(step => step)
+  claim every edge in 0..flow.edges.size {
+    if is_first_repeat(edge, steps) {
+      is_first_repeated_step(flow.edges[edge].from, flow.edges[edge].to, nodes)
+    }
+  }
+
+  prove every at, step in steps { repeats_at(nodes, at + 1) == steps[..at].has(step) } by {
+    step_repeats_with_edge(flow, steps, nodes, at)
+  }
+
+  prove every at in 1..nodes.size { repeats_at(nodes, at) == steps[..at - 1].has(steps[at - 1]) }
+}
+
+proof fn step_repeats_with_edge(flow: Flow, steps: [Int], nodes: [Text], at: Int) {
+  require flow.are_first_edges(steps, nodes), 0 <= at < steps.size
+  claim repeats_at(nodes, at + 1) == steps[..at].has(steps[at])
+
+  prove every earlier in 1..=at {
+    (nodes[earlier - 1] == nodes[at] and nodes[earlier] == nodes[at + 1])
+      == (steps[earlier - 1] == steps[at])
+  }
+}
