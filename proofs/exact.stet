@@ -7,48 +7,51 @@
 part of unravel
 
 // How many of the stretch's edges a unit travels.
-spec fn Flow.reach(self, steps: [Int], unit: Int) -> Int {
-  require @is_walk(steps), unit < @edges[steps[0]].total
+spec fn Flow.reach(self, totals: [Int], steps: [Int], unit: Int) -> Int {
+  require @could_carry(totals), @is_walk(steps), unit < totals[steps[0]]
   claim 1 <= result <= steps.size
-  claim every count in 1..=steps.size { (@excess(steps[..count]) > unit) == (count <= result) }
+  claim every count in 1..=steps.size {
+    (@excess_in(totals, steps[..count]) > unit) == (count <= result)
+  }
 
-  if @excess(steps) > unit {
-    prove every count in 1..=steps.size { @excess(steps[..count]) > unit } by {
-      excess_of_part(self, steps, 0, count)
+  if @excess_in(totals, steps) > unit {
+    prove every count in 1..=steps.size { @excess_in(totals, steps[..count]) > unit } by {
+      excess_in_part(self, totals, steps, 0, count)
     }
 
     return steps.size
   }
 
-  @reach(steps[..steps.size - 1], unit)
+  @reach(totals, steps[..steps.size - 1], unit)
 }
 
-spec fn Flow.is_front(self, piece: Piece, steps: [Int]) -> Bool {
+spec fn Flow.is_front(self, totals: [Int], piece: Piece, steps: [Int]) -> Bool {
   piece.edges.size <= steps.size
     and piece.edges == steps[..piece.edges.size]
-    and @has_excess(piece.edges)
+    and @has_excess_in(totals, piece.edges)
     and piece.avoids == (steps.get(piece.edges.size) else -1)
 }
 
-spec fn Flow.front(self, steps: [Int], unit: Int) -> Piece {
-  require @is_stretch(steps), 0 <= unit < @edges[steps[0]].total
-  claim @is_front(result, steps), @is_piece(result)
+spec fn Flow.front(self, totals: [Int], steps: [Int], unit: Int) -> Piece {
+  require @could_carry(totals), @is_stretch(steps), 0 <= unit < totals[steps[0]]
+  claim @is_front(totals, result, steps), @is_piece(result)
   claim result.edges.count(step => step == steps[0]) == 1
   claim every edge in 0..@edges.size {
-    result.edges.count(step => step == edge) <= Int(unit < @edges[edge].total)
+    result.edges.count(step => step == edge) <= Int(unit < totals[edge])
   }
 
   claim every at in 1..steps.size {
-    result.avoids != steps[at] or @excess(steps[..=at]) <= unit < @excess(steps[..at])
+    result.avoids != steps[at]
+      or @excess_in(totals, steps[..=at]) <= unit < @excess_in(totals, steps[..at])
   }
 
-  claim result.chances_in(steps, result.edges.size) <= Int(unit < @excess(steps))
+  claim result.chances_in(steps, result.edges.size) <= Int(unit < @excess_in(totals, steps))
 
-  reach = @reach(steps, unit)
+  reach = @reach(totals, steps, unit)
   piece = Piece { edges: steps[..reach], avoids: steps.get(reach) else -1 }
-  prove @excess(piece.edges) > unit
-  prove every at, step in piece.edges { @edges[step].total > unit } by {
-    excess_of_part(self, piece.edges, at, at + 1)
+  prove @excess_in(totals, piece.edges) > unit
+  prove every at, step in piece.edges { totals[step] > unit } by {
+    excess_in_part(self, totals, piece.edges, at, at + 1)
   }
 
   prove every edge in 0..@edges.size {
@@ -63,7 +66,7 @@ spec fn Flow.front(self, steps: [Int], unit: Int) -> Piece {
     prove piece.edges[at + 0] == steps[0]
   }
 
-  proof one_chance_at_most(piece, steps, reach, unit < @excess(steps))
+  proof one_chance_at_most(piece, steps, reach, unit < @excess_in(totals, steps))
   piece
 }
 
@@ -83,48 +86,53 @@ proof fn one_chance_at_most(piece: Piece, steps: [Int], count: Int, is_whole: Bo
 }
 
 // The fronts of the first `count` units.
-spec fn Flow.fronts(self, steps: [Int], count: Int) -> [Piece] {
-  require @is_stretch(steps), 0 <= count <= @edges[steps[0]].total
-  claim every piece in result { @is_front(piece, steps) and @is_piece(piece) }
+spec fn Flow.fronts(self, totals: [Int], steps: [Int], count: Int) -> [Piece] {
+  require @could_carry(totals), @is_stretch(steps), 0 <= count <= totals[steps[0]]
+  claim every piece in result { @is_front(totals, piece, steps) and @is_piece(piece) }
   claim uses(result, steps[0]) == count
-  claim every edge in 0..@edges.size { uses(result, edge) <= min(count, @edges[edge].total) }
+  claim every edge in 0..@edges.size { uses(result, edge) <= min(count, totals[edge]) }
   claim every at in 1..steps.size {
-    avoiding(result, steps[at]) <= max(min(@excess(steps[..at]), count) - @excess(steps[..=at]), 0)
+    avoiding(result, steps[at])
+      <= max(min(@excess_in(totals, steps[..at]), count) - @excess_in(totals, steps[..=at]), 0)
   }
 
-  claim chances(result, steps) <= min(count, max(@excess(steps), 0))
+  claim chances(result, steps) <= min(count, max(@excess_in(totals, steps), 0))
 
-  if count == 0 { [] } else { @fronts(steps, count - 1) + [@front(steps, count - 1)] }
+  if count == 0 {
+    []
+  } else {
+    @fronts(totals, steps, count - 1) + [@front(totals, steps, count - 1)]
+  }
 }
 
 spec fn is_single(piece: Piece) -> Bool { piece.edges.size == 1 and piece.avoids == -1 }
 
 // Adds single edges until the pieces make up every total. The edges before `edge` are done.
-spec fn Flow.filled_up(self, pieces: [Piece], steps: [Int], edge: Int) -> [Piece] {
-  require @is_stretch(steps), 0 <= edge <= @edges.size
+spec fn Flow.filled_up(self, totals: [Int], pieces: [Piece], steps: [Int], edge: Int) -> [Piece] {
+  require @could_carry(totals), @is_stretch(steps), 0 <= edge <= @edges.size
   require every piece in pieces {
-    @is_piece(piece) and (is_single(piece) or @is_front(piece, steps))
+    @is_piece(piece) and (is_single(piece) or @is_front(totals, piece, steps))
   }
 
-  require every index, each in @edges {
-    uses(pieces, index) <= each.total
-      and (uses(pieces, index) == each.total or (index >= edge and index != steps[0]))
+  require every index, total in totals {
+    uses(pieces, index) <= total
+      and (uses(pieces, index) == total or (index >= edge and index != steps[0]))
   }
 
   decreases (
     @edges.size - edge,
-    if edge < @edges.size { @edges[edge].total - uses(pieces, edge) } else { 0 },
+    if edge < @edges.size { totals[edge] - uses(pieces, edge) } else { 0 },
   )
   claim every piece in result {
-    @is_piece(piece) and (is_single(piece) or @is_front(piece, steps))
+    @is_piece(piece) and (is_single(piece) or @is_front(totals, piece, steps))
   }
 
-  claim every index, each in @edges { uses(result, index) == each.total }
+  claim every index, total in totals { uses(result, index) == total }
   claim every index in 0..@edges.size { avoiding(result, index) == avoiding(pieces, index) }
   claim chances(result, steps) == chances(pieces, steps)
 
   if edge == @edges.size { return pieces }
-  if uses(pieces, edge) == @edges[edge].total { return @filled_up(pieces, steps, edge + 1) }
+  if uses(pieces, edge) == totals[edge] { return @filled_up(totals, pieces, steps, edge + 1) }
 
   single = Piece { edges: [edge], avoids: -1 }
   prove single.edges[0 + 0] != steps[0],
@@ -134,17 +142,17 @@ spec fn Flow.filled_up(self, pieces: [Piece], steps: [Int], edge: Int) -> [Piece
     uses(pieces + [single], index) == uses(pieces, index) + Int(index == edge)
   }
 
-  @filled_up(pieces + [single], steps, edge)
+  @filled_up(totals, pieces + [single], steps, edge)
 }
 
 // Pieces that make up the totals pass a node as often as the totals say.
-proof fn pieces_add_up(flow: Flow, pieces: [Piece], node: Text) {
-  require every piece in pieces { flow.is_piece(piece) }
-  require every index, edge in flow.edges { uses(pieces, index) == edge.total }
+proof fn pieces_add_up(flow: Flow, totals: [Int], pieces: [Piece], node: Text) {
+  require flow.could_carry(totals), every piece in pieces { flow.is_piece(piece) }
+  require every index, total in totals { uses(pieces, index) == total }
   claim pieces.sum(piece => flow.exits_in(piece.edges, node)) == outflow(flow.edges, node)
   claim flow.pieces_balance(pieces, node)
 
-  visits_add_up(flow, as_trips(pieces), node)
+  visits_add_up(flow, totals, as_trips(pieces), node)
   prove pieces.sum(piece => flow.entries_in(piece.edges, node)) == inflow(flow.edges, node)
   prove every piece in pieces {
     flow.exits_in(piece.edges, node) + Int(flow.enters(piece.last(), node))
@@ -155,14 +163,16 @@ proof fn pieces_add_up(flow: Flow, pieces: [Piece], node: Text) {
 }
 
 // Wherever a front is at the node where another has ended, it has come just as far.
-proof fn fronts_agree(flow: Flow, steps: [Int], piece: Piece, other: Piece) {
-  require flow.is_front(piece, steps), flow.is_front(other, steps)
+proof fn fronts_agree(flow: Flow, totals: [Int], steps: [Int], piece: Piece, other: Piece) {
+  require flow.could_carry(totals),
+    flow.is_front(totals, piece, steps),
+    flow.is_front(totals, other, steps)
   claim every at, step in other.edges {
     flow.edges[step].to != flow.edges[piece.last()].to or at == piece.edges.size - 1
   }
 
-  meets_no_node_twice(flow, piece.edges)
-  meets_no_node_twice(flow, other.edges)
+  meets_no_node_twice(flow, totals, piece.edges)
+  meets_no_node_twice(flow, totals, other.edges)
 }
 
 proof fn only_starts_beside(flow: Flow, route: [Int], edge: Int) {
@@ -175,49 +185,59 @@ proof fn only_starts_beside(flow: Flow, route: [Int], edge: Int) {
 }
 
 // No front uses up another way out of a node where some front avoids an edge.
-proof fn other_ways_are_free(flow: Flow, pieces: [Piece], steps: [Int], front: Piece) {
-  require flow.is_front(front, steps), flow.is_piece(front), front.avoids != -1
+proof fn other_ways_are_free(
+  flow: Flow,
+  totals: [Int],
+  pieces: [Piece],
+  steps: [Int],
+  front: Piece,
+) {
+  require flow.could_carry(totals),
+    flow.is_front(totals, front, steps),
+    flow.is_piece(front),
+    front.avoids != -1
   require every piece in pieces {
-    flow.is_piece(piece) and (is_single(piece) or flow.is_front(piece, steps))
+    flow.is_piece(piece) and (is_single(piece) or flow.is_front(totals, piece, steps))
   }
 
-  require every index, edge in flow.edges { uses(pieces, index) == edge.total }
+  require every index, total in totals { uses(pieces, index) == total }
 
   spec edge = front.avoids
   spec node = flow.edges[edge].from
-  claim flow.starting_beside(pieces, edge) == outflow(flow.edges, node) - flow.edges[edge].total
+  claim flow.starting_beside(pieces, edge) == outflow(flow.edges, node) - totals[edge]
 
-  pieces_add_up(flow, pieces, node)
+  pieces_add_up(flow, totals, pieces, node)
   prove every piece in pieces {
     flow.exits_in(piece.edges, node)
       == piece.edges.count(step => step == edge) + Int(flow.is_other_exit(piece.first(), edge))
   } by {
-    if not is_single(piece) { fronts_agree(flow, steps, front, piece) }
+    if not is_single(piece) { fronts_agree(flow, totals, steps, front, piece) }
     only_starts_beside(flow, piece.edges, edge)
   }
 }
 
-spec fn Flow.sparing_pieces(self, steps: [Int]) -> [Piece] {
-  require @is_stretch(steps)
-  claim @can_splice(result), chances(result, steps) <= max(@excess(steps), 0)
-  claim every index, edge in @edges { uses(result, index) == edge.total }
+spec fn Flow.sparing_pieces(self, totals: [Int], steps: [Int]) -> [Piece] {
+  require @could_carry(totals), @is_stretch(steps)
+  claim @can_splice(result), chances(result, steps) <= max(@excess_in(totals, steps), 0)
+  claim every index, total in totals { uses(result, index) == total }
 
-  fronts = @fronts(steps, @edges[steps[0]].total)
-  pieces = @filled_up(fronts, steps, 0)
+  fronts = @fronts(totals, steps, totals[steps[0]])
+  pieces = @filled_up(totals, fronts, steps, 0)
   prove every edge in @edges {
     @pieces_balance(pieces, edge.from) and @pieces_balance(pieces, edge.to)
   } by {
-    pieces_add_up(self, pieces, edge.from)
-    pieces_add_up(self, pieces, edge.to)
+    pieces_add_up(self, totals, pieces, edge.from)
+    pieces_add_up(self, totals, pieces, edge.to)
   }
 
   prove every edge in 0..@edges.size { @can_avoid(pieces, edge) } by {
     if pieces.first_where(piece => piece.avoids == edge) is some(front) {
       spec at = front.edges.size
-      other_ways_are_free(self, pieces, steps, front)
-      is_within_traffic(self, edge)
+      other_ways_are_free(self, totals, pieces, steps, front)
+      total_is_within_traffic(self, totals, edge)
       prove steps[at] == edge, steps[..=at][..at] == steps[..at]
-      prove avoiding(fronts, steps[at]) <= max(@excess(steps[..at]) - @excess(steps[..=at]), 0)
+      prove avoiding(fronts, steps[at])
+        <= max(@excess_in(totals, steps[..at]) - @excess_in(totals, steps[..=at]), 0)
     } else {
       prove avoiding(pieces, edge) == 0
     }
@@ -226,7 +246,7 @@ spec fn Flow.sparing_pieces(self, steps: [Int]) -> [Piece] {
   prove every piece in pieces {
     every other in pieces { not @is_other_exit(other.avoids, piece.avoids) }
   } by {
-    if piece.avoids != -1 and other.avoids != -1 { fronts_agree(self, steps, piece, other) }
+    if piece.avoids != -1 and other.avoids != -1 { fronts_agree(self, totals, steps, piece, other) }
   }
 
   pieces
@@ -261,11 +281,14 @@ spec fn Flow.sparing_traffic(self, steps: [Int]) -> Traffic {
   claim @is_made_up_of(result), every trip in result.trips { trip.weight == 1 }
   claim passes_along(result, steps) <= max(@excess(steps), 0)
 
+  proof carries_its_own(self)
+  proof own_excess(self, steps)
+
   at = steps.find_where(step => @edges[step].total <= 0)
-    else return @traffic_from(@sparing_pieces(steps), steps)
+    else return @traffic_from(@sparing_pieces(@own_totals(), steps), steps)
 
   // Any explanation will do.
-  traffic = @traffic_from(@sparing_pieces([steps[at]]), [steps[at]])
+  traffic = @traffic_from(@sparing_pieces(@own_totals(), [steps[at]]), [steps[at]])
   proof empty_edge_is_not_passed(traffic.trips, steps, at)
   proof empty_edge_is_not_passed(traffic.round_trips, steps, at)
   traffic

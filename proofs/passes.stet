@@ -49,8 +49,8 @@ proof fn loads_add_up(trips: [Trip], is_counted: fn(Int) -> Bool, count: Int) {
 }
 
 // Trips that make up the totals pass a node as often as the totals say.
-proof fn visits_add_up(flow: Flow, trips: [Trip], node: Text) {
-  require every index, edge in flow.edges { load_on(trips, index) == edge.total }
+proof fn visits_add_up(flow: Flow, totals: [Int], trips: [Trip], node: Text) {
+  require flow.could_carry(totals), every index, total in totals { load_on(trips, index) == total }
   claim trips.sum(trip => trip.weight * flow.exits_in(trip.edges, node))
     == outflow(flow.edges, node)
   claim trips.sum(trip => trip.weight * flow.entries_in(trip.edges, node))
@@ -72,20 +72,12 @@ proof fn visits_add_up(flow: Flow, trips: [Trip], node: Text) {
   prove trips.sum(trip => trip.weight * flow.entries_in(trip.edges, node)) == trips.sum(
     trip => trip.weight * trip.edges.count(step => 0 <= step < count and flow.enters(step, node))
   )
-  first_loads(flow, trips, node, count)
-}
-
-proof fn first_loads(flow: Flow, trips: [Trip], node: Text, count: Int) {
-  require every index, edge in flow.edges { load_on(trips, index) == edge.total }
-  require 0 <= count <= flow.edges.size
-  claim range_list(0, count)
+  prove range_list(0, count)
       .sum(edge => if flow.leaves(edge, node) { load_on(trips, edge) } else { 0 })
-    == outflow(flow.edges[..count], node)
-  claim range_list(0, count)
+    == flow.leaving(totals, node)
+  prove range_list(0, count)
       .sum(edge => if flow.enters(edge, node) { load_on(trips, edge) } else { 0 })
-    == inflow(flow.edges[..count], node)
-
-  if count > 0 { first_loads(flow, trips, node, count - 1) }
+    == flow.entering(totals, node)
 }
 
 proof fn passes_of_one_edge(route: [Int], edge: Int, count: Int) {
@@ -156,24 +148,24 @@ proof fn passes_of_round_trip(flow: Flow, route: [Int], steps: [Int]) {
   }
 }
 
-proof fn stretch_is_passed(flow: Flow, traffic: Traffic, steps: [Int]) {
-  require flow.is_made_up_of(traffic), flow.is_stretch(steps)
+proof fn stretch_is_passed(flow: Flow, totals: [Int], traffic: Traffic, steps: [Int]) {
+  require flow.could_carry(totals), flow.adds_up_to(totals, traffic), flow.is_stretch(steps)
   decreases steps.size
-  claim passes_along(traffic, steps) >= flow.excess(steps)
+  claim passes_along(traffic, steps) >= flow.excess_in(totals, steps)
 
   spec first = steps[0]
   spec trips = traffic.trips
   spec rounds = traffic.round_trips
-  prove load_on(trips, first) + load_on(rounds, first) == flow.edges[first].total
+  prove load_on(trips, first) + load_on(rounds, first) == totals[first]
   if steps.size == 1 {
     prove every trip in trips {
       passes_in(trip.edges, steps, trip.edges.size) == trip.edges.count(step => step == first)
     }
   } else {
     spec node = flow.edges[first].to
-    stretch_is_passed(flow, traffic, steps[1..])
-    excess_without_first(flow, steps)
-    visits_are_limited(flow, traffic, node)
+    stretch_is_passed(flow, totals, traffic, steps[1..])
+    excess_in_the_rest(flow, totals, steps)
+    visits_are_limited(flow, totals, traffic, node)
     passes_of_trips(flow, trips, steps)
     passes_of_round_trips(flow, rounds, steps)
   }
@@ -183,13 +175,13 @@ spec fn Flow.visiting(self, trips: [Trip], node: Text) -> Int {
   trips.sum(trip => trip.weight * @visits(trip.edges, node))
 }
 
-proof fn visits_are_limited(flow: Flow, traffic: Traffic, node: Text) {
-  require flow.is_made_up_of(traffic)
+proof fn visits_are_limited(flow: Flow, totals: [Int], traffic: Traffic, node: Text) {
+  require flow.could_carry(totals), flow.adds_up_to(totals, traffic)
   claim flow.visiting(traffic.trips, node) + flow.visiting(traffic.round_trips, node)
     <= max(inflow(flow.edges, node), outflow(flow.edges, node))
 
   spec all = traffic.trips + traffic.round_trips
-  visits_add_up(flow, all, node)
+  visits_add_up(flow, totals, all, node)
 }
 
 proof fn passes_of_trips(flow: Flow, trips: [Trip], steps: [Int]) {
@@ -227,7 +219,9 @@ internal proof fn excess_is_passed(flow: Flow, traffic: Traffic, steps: [Int]) {
   claim passes_along(traffic, steps) >= max(flow.excess(steps), 0)
 
   if flow.is_stretch(steps) {
-    stretch_is_passed(flow, traffic, steps)
+    carries_its_own(flow)
+    own_excess(flow, steps)
+    stretch_is_passed(flow, flow.own_totals(), traffic, steps)
   } else if steps.find_where(step => flow.edges[step].total <= 0) is some(at) {
     excess_of_part(flow, steps, at, at + 1)
   }

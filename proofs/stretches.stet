@@ -15,40 +15,34 @@ proof fn excess_without_first(flow: Flow, steps: [Int]) {
   if steps.size > 2 { excess_without_first(flow, steps[..steps.size - 1]) }
 }
 
-// Two edges at a node carry no more than its totals between them.
-proof fn two_are_within_traffic(edges: [Edge], one: Int, other: Int) {
-  require every edge in edges { edge.total >= 0 }, 0 <= one < other < edges.size
-
-  spec both = edges[one].total + edges[other].total
-  claim if edges[one].from == edges[other].from { both <= outflow(edges, edges[one].from) }
-  claim if edges[one].to == edges[other].to { both <= inflow(edges, edges[one].to) }
-}
-
 // Of two visits to one node by different edges, each bypasses the other.
-proof fn visits_bypass_each_other(flow: Flow, steps: [Int]) {
-  require flow.has_excess(steps), steps.size > 1
+proof fn visits_bypass_each_other(flow: Flow, totals: [Int], steps: [Int]) {
+  require flow.could_carry(totals), flow.has_excess_in(totals, steps), steps.size > 1
 
   spec first = steps[0]
   spec last = steps[steps.size - 1]
   claim flow.edges[first].from != flow.edges[last].from, flow.edges[first].to != flow.edges[last].to
 
-  two_are_within_traffic(flow.edges, min(first, last), max(first, last))
-  excess_without_first(flow, steps)
-  excess_of_part(flow, steps[..steps.size - 1], 0, 1)
-  excess_of_part(flow, steps[1..], steps.size - 2, steps.size - 1)
+  spec one = min(first, last)
+  spec other = max(first, last)
+  two_are_within_traffic(flow, totals, one, other, flow.edges[first].from)
+  two_are_within_traffic(flow, totals, one, other, flow.edges[first].to)
+  excess_in_the_rest(flow, totals, steps)
+  excess_in_part(flow, totals, steps[..steps.size - 1], 0, 1)
+  excess_in_part(flow, totals, steps[1..], steps.size - 2, steps.size - 1)
 }
 
 // So a certain stretch is a path or a loop, with no node twice.
-proof fn meets_no_node_twice(flow: Flow, steps: [Int]) {
-  require flow.has_excess(steps)
+proof fn meets_no_node_twice(flow: Flow, totals: [Int], steps: [Int]) {
+  require flow.could_carry(totals), flow.has_excess_in(totals, steps)
   claim every at in 0..steps.size {
     every earlier in 0..at {
       flow.edges[steps[earlier]].from != flow.edges[steps[at]].from
         and flow.edges[steps[earlier]].to != flow.edges[steps[at]].to
     }
   } by {
-    excess_of_part(flow, steps, earlier, at + 1)
-    visits_bypass_each_other(flow, steps[earlier..=at])
+    excess_in_part(flow, totals, steps, earlier, at + 1)
+    visits_bypass_each_other(flow, totals, steps[earlier..=at])
   }
 }
 
