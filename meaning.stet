@@ -363,3 +363,23 @@ pub spec fn passes_along(traffic: Traffic, steps: [Int]) -> Int {
       trip => trip.weight * passes_in(trip.edges + trip.edges, steps, trip.edges.size)
     )
 }
+
+// Whether the route leads through the nodes from that position on, by whichever edges.
+pub spec fn Flow.has_nodes_at(self, route: [Int], nodes: [Text], at: Int) -> Bool {
+  0 <= at <= route.size - (nodes.size - 1) and every k in 0..nodes.size - 1 {
+    @edges.get(route[at + k]) is some(edge) and edge.from == nodes[k] and edge.to == nodes[k + 1]
+  }
+}
+
+// How many passes through the nodes begin on the route's first `count` edges.
+pub spec fn Flow.times_through(self, route: [Int], nodes: [Text], count: Int) -> Int {
+  range_list(0, count).count(at => @has_nodes_at(route, nodes, at))
+}
+
+// Like `passes_along`, for some nodes in a row.
+pub spec fn Flow.passes_through(self, traffic: Traffic, nodes: [Text]) -> Int {
+  traffic.trips.sum(trip => trip.weight * @times_through(trip.edges, nodes, trip.edges.size))
+    + traffic.round_trips.sum(
+      trip => trip.weight * @times_through(trip.edges + trip.edges, nodes, trip.edges.size)
+    )
+}

@@ -3,8 +3,9 @@
 
 import ./unravel {
   Flow, Paths, Route, Stretch, Traffic, certain_walk_is_a_path, excess_is_all_that_passes,
-  excess_is_enough, excess_is_passed, excess_is_sent, grows_to_a_longest, has_one_best_start,
-  longer_has_no_excess, passes_along, sent_along, travels, trip_is_path, turned,
+  excess_is_all_that_passes_through, excess_is_enough, excess_is_passed, excess_is_sent,
+  excess_passes_through, grows_to_a_longest, has_one_best_start, longer_has_no_excess, passes_along,
+  sent_along, travels, trip_is_path, turned,
 }
 
 // These laws are about any flow, and any explanation of it by trips and round trips.
@@ -28,6 +29,25 @@ pub proof fn some_traffic_makes_no_more_passes(flow: Flow, steps: [Int]) {
   if flow.is_stretch(steps) or (flow.is_walk(steps) and not flow.carries_flow(steps)) {
     excess_is_all_that_passes(flow, steps)
   }
+}
+
+pub proof fn no_traffic_makes_fewer_passes_through(flow: Flow, traffic: Traffic, nodes: [Text]) {
+  require flow.is_made_up_of(traffic)
+  claim if flow.must_travel_through(nodes) returns amount {
+    flow.passes_through(traffic, nodes) >= amount
+  }
+
+  if flow.can_ask_about(nodes) { excess_passes_through(flow, traffic, nodes) }
+}
+
+pub proof fn some_traffic_makes_no_more_passes_through(flow: Flow, nodes: [Text]) {
+  claim if flow.must_travel_through(nodes) returns amount {
+    any traffic: Traffic {
+      flow.is_made_up_of(traffic) and flow.passes_through(traffic, nodes) == amount
+    }
+  }
+
+  if flow.can_ask_about(nodes) { excess_is_all_that_passes_through(flow, nodes) }
 }
 
 pub proof fn a_listed_amount_is_what_must_travel(flow: Flow, stretch: Stretch) {

@@ -107,9 +107,8 @@ pub fn Flow.must_travel_through(self, nodes: [Text]) -> i128 fails StretchError 
   claim (fails :repeated_step(_, _))
     == (@has_every_step(nodes) and not @has_empty_step(nodes) and has_repeated_step(nodes))
   claim if fails :repeated_step(from, to) { is_first_repeated_step(from, to, nodes) }
-  claim if succeeds {
-    result == if @has_empty_step(nodes) { 0 } else { max(@excess_through(nodes), 0) }
-  }
+  claim if succeeds { result == max(@excess_through(nodes), 0) }
+  claim if succeeds and @has_empty_step(nodes) { result == 0 }
 
   if nodes.size < 2 { fail :too_short }
 
@@ -127,6 +126,10 @@ pub fn Flow.must_travel_through(self, nodes: [Text]) -> i128 fails StretchError 
   pooled = @network.pooled
   proof pooled_by_name(self, steps, nodes)
   proof steps_repeat_with_edges(self, steps, nodes)
+  prove if @has_empty_step(nodes) { @excess_through(nodes) <= 0 } by {
+    names_make_a_stretch(self, nodes)
+  }
+
   if steps.any(step => pooled[step] == 0) { return 0 }
   if first_repeat(steps) is some(step) { fail :repeated_step(@edges[step].from, @edges[step].to) }
 

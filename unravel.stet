@@ -5,7 +5,8 @@ pub module
 
 part meaning, strands, stretches
 part proofs/exact, proofs/explain, proofs/longest, proofs/no_loops, proofs/passes, proofs/pooling
-part proofs/splicing, proofs/strands, proofs/stretches, proofs/totals, proofs/turns
+part proofs/rerouting, proofs/splicing, proofs/strands, proofs/stretches, proofs/through
+part proofs/totals, proofs/turns
 
 import ./core/ledger { Ledger, no_flow_is_stranded }
 import ./core/loops { LoopSearch }

@@ -276,19 +276,17 @@ proof fn empty_edge_is_not_passed(trips: [Trip], steps: [Int], at: Int) {
   }
 }
 
-spec fn Flow.sparing_traffic(self, steps: [Int]) -> Traffic {
-  require @is_stretch(steps) or (@is_walk(steps) and not @carries_flow(steps))
-  claim @is_made_up_of(result), every trip in result.trips { trip.weight == 1 }
-  claim passes_along(result, steps) <= max(@excess(steps), 0)
+spec fn Flow.sparing_traffic(self, totals: [Int], steps: [Int]) -> Traffic {
+  require @could_carry(totals), @is_walk(steps)
+  require @is_stretch(steps) or any step in steps { totals[step] == 0 }
+  claim @adds_up_to(totals, result), is_in_units(result)
+  claim passes_along(result, steps) <= max(@excess_in(totals, steps), 0)
 
-  proof carries_its_own(self)
-  proof own_excess(self, steps)
-
-  at = steps.find_where(step => @edges[step].total <= 0)
-    else return @traffic_from(@sparing_pieces(@own_totals(), steps), steps)
+  at = steps.find_where(step => totals[step] == 0)
+    else return @traffic_from(@sparing_pieces(totals, steps), steps)
 
   // Any explanation will do.
-  traffic = @traffic_from(@sparing_pieces(@own_totals(), [steps[at]]), [steps[at]])
+  traffic = @traffic_from(@sparing_pieces(totals, [steps[at]]), [steps[at]])
   proof empty_edge_is_not_passed(traffic.trips, steps, at)
   proof empty_edge_is_not_passed(traffic.round_trips, steps, at)
   traffic
@@ -300,5 +298,7 @@ internal proof fn excess_is_all_that_passes(flow: Flow, steps: [Int]) {
     flow.is_made_up_of(traffic) and passes_along(traffic, steps) == max(flow.excess(steps), 0)
   }
 
-  excess_is_passed(flow, flow.sparing_traffic(steps), steps)
+  carries_its_own(flow)
+  own_excess(flow, steps)
+  excess_is_passed(flow, flow.sparing_traffic(flow.own_totals(), steps), steps)
 }

@@ -102,7 +102,9 @@ internal proof fn excess_is_enough(flow: Flow, steps: [Int]) {
   }
 
   repeats_need_a_loop(flow, steps)
-  spec traffic = flow.sparing_traffic(steps)
+  carries_its_own(flow)
+  own_excess(flow, steps)
+  spec traffic = flow.sparing_traffic(flow.own_totals(), steps)
   if traffic.round_trips.first() is some(trip) { trip_is_path(flow, traffic, trip) }
   prove every trip in traffic.trips {
     flow.is_path(trip.edges) and trip.edges.size <= flow.edges.size
