@@ -4,8 +4,8 @@
 import ./unravel {
   Flow, Paths, Route, Stretch, Traffic, certain_walk_is_a_path, excess_is_all_that_passes,
   excess_is_all_that_passes_through, excess_is_enough, excess_is_passed, excess_is_sent,
-  excess_passes_through, grows_to_a_longest, has_one_best_start, longer_has_no_excess, passes_along,
-  sent_along, travels, trip_is_path, turned,
+  excess_passes_through, grows_to_a_longest, has_one_best_start, longer_has_no_excess,
+  only_edges_are_like_names, passes_along, sent_along, travels, trip_is_path, turned,
 }
 
 // These laws are about any flow, and any explanation of it by trips and round trips.
@@ -48,6 +48,17 @@ pub proof fn some_traffic_makes_no_more_passes_through(flow: Flow, nodes: [Text]
   }
 
   if flow.can_ask_about(nodes) { excess_is_all_that_passes_through(flow, nodes) }
+}
+
+// `edges_along` answers just where each step has one edge.
+pub proof fn names_give_what_their_only_edges_do(flow: Flow, nodes: [Text], steps: [Int]) {
+  claim if flow.edges_along(nodes) returns found {
+    if found == steps {
+      if flow.must_travel(steps) returns amount { flow.must_travel_through(nodes) == amount }
+    }
+  }
+
+  only_edges_are_like_names(flow, steps, nodes)
 }
 
 pub proof fn a_listed_amount_is_what_must_travel(flow: Flow, stretch: Stretch) {

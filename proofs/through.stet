@@ -210,3 +210,55 @@ internal proof fn excess_is_all_that_passes_through(flow: Flow, nodes: [Text]) {
   pooled_passes(flow, pooled, steps, nodes)
   excess_passes_through(flow, flow.unpooled_traffic(pooled, flow.edges.size, nodes), nodes)
 }
+
+spec fn Flow.are_only_edges(self, steps: [Int], nodes: [Text]) -> Bool {
+  @passes(steps, nodes) and every at in 1..nodes.size { @has_one_edge(nodes[at - 1], nodes[at]) }
+}
+
+proof fn only_edge_has_it_all(flow: Flow, step: Int) {
+  require 0 <= step < flow.edges.size, flow.has_one_edge(flow.edges[step].from, flow.edges[step].to)
+
+  spec edge = flow.edges[step]
+  claim flow.is_first_edge(step), total_between(flow.edges, edge.from, edge.to) == edge.total
+
+  prove every other, each in flow.edges {
+    other == step or each.from != edge.from or each.to != edge.to
+  }
+
+  prove total_between(flow.edges[..step], edge.from, edge.to) == 0
+  prove total_between(flow.edges[step + 1..], edge.from, edge.to) == 0
+}
+
+proof fn excess_of_only_edges(flow: Flow, steps: [Int], nodes: [Text]) {
+  require flow.are_only_edges(steps, nodes)
+  claim flow.excess_through(nodes) == flow.excess(steps)
+
+  if steps.last() is some(last) {
+    prove flow.has_one_edge(nodes[steps.size - 1], nodes[steps.size])
+    only_edge_has_it_all(flow, last)
+    excess_of_only_edges(flow, steps[..steps.size - 1], nodes[..steps.size])
+  }
+}
+
+internal proof fn only_edges_are_like_names(flow: Flow, steps: [Int], nodes: [Text]) {
+  claim if flow.are_only_edges(steps, nodes) and flow.is_walk(steps) {
+    flow.excess_through(nodes) == flow.excess(steps)
+      and flow.can_ask_about(nodes) == (flow.is_stretch(steps) or not flow.carries_flow(steps))
+  }
+
+  if flow.are_only_edges(steps, nodes) and flow.is_walk(steps) {
+    excess_of_only_edges(flow, steps, nodes)
+    prove every at, step in steps {
+      flow.is_first_edge(step)
+        and flow.edges[step].total == total_between(flow.edges, nodes[at], nodes[at + 1])
+    } by {
+      prove flow.has_one_edge(nodes[at + 1 - 1], nodes[at + 1])
+      only_edge_has_it_all(flow, step)
+    }
+
+    steps_repeat_with_edges(flow, steps, nodes)
+    pooled_by_name(flow, steps, nodes)
+    prove every at in 1..nodes.size { flow.has_edge(nodes[at - 1], nodes[at]) }
+    prove flow.has_empty_step(nodes) == not flow.carries_flow(steps)
+  }
+}
