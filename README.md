@@ -39,19 +39,51 @@ demo/main.stet is a longer example. Build it with `stet build demo/main.stet -o 
 | `Flow.new(edges, sources, sinks)` | Checks the totals. If they don't balance, it fails with `:unbalanced(report)`, which lists each such node with its inflow, outflow and gap. It also refuses a negative total, and a node that's both a source and a sink. |
 | `flow.explain()` | Takes out the loops, and then the widest path again and again. The result is short, but may not be the shortest. Which of equally wide paths it takes isn't promised, but the same input always gives the same answer. |
 | `flow.must_travel(edges)` | The least that any explanation sends along those edges in a row. It fails if they don't join. It's 0 if one of them carries nothing, and otherwise it fails with `:repeated_edge` if one is there twice. |
+| `flow.must_travel_through(nodes)` | The least that any explanation sends through those named nodes in a row, by whichever edges. It's an `i128`, since it may not fit in an Int. |
 | `flow.certain_stretches()` | The stretches that every explanation contains, each as long as it can be, with the largest amounts first. None has an edge twice, and a whole loop is listed from only one start. |
 | `flow.nodes_along(edges)` | The names of the nodes that a route or a stretch passes. It panics if an index isn't an edge's, or the edges don't join. |
 | `flow.edges_along(nodes)` | The edges through those nodes. It fails if there's no edge between two of them, or more than one. |
 
 Routes and stretches refer to edges by their indexes in your list. Edges may be parallel, lead from a node to itself, or carry nothing. A total may be any Int from 0 up, even if a node's sum doesn't fit in one. Paths may pass through other sources and sinks.
 
-**If one link is listed several times, say once for each day, add those totals up first.** Two edges between the same nodes count as different links, such as road and rail, so less is certain of each than of their sum. Above, if port > hub were listed twice with 35 each, nothing would have to travel either of those edges and then hub > south, although 30 must travel port > hub > south. `edges_along` would also refuse port, hub, since it couldn't tell which edge you meant.
+**If one link is listed several times, say once for each day, add those totals up first.** Two edges between the same nodes count as different links, such as road and rail, so less is certain of each than of their sum. Above, if port > hub were listed twice with 35 each, nothing would have to travel either of those edges and then hub > south, although 30 must travel port > hub > south, as `must_travel_through` would still say. `edges_along` would also refuse port, hub, since it couldn't tell which edge you meant.
 
 **A depot that both sends and receives needs two names,** such as the sink "depot in" and the source "depot out". Otherwise its deliveries will look like traffic passing through. If 10 parcels go from the port to the depot and stay there, and the depot sends 10 of its own to a shop, the totals balance under one name, and you'll be told that 10 must travel port > depot > shop.
 
+## By road or by rail
+
+`must_travel_through` takes two or more names. A *step* is the move from one name to the next, and where a step has several edges, they all count.
+
+```stet
+import flows/unravel { Edge, Flow }
+
+fn main() {
+  edges = [
+    Edge { from: "port", to: "hub", total: 30 },  // By road.
+    Edge { from: "port", to: "hub", total: 20 },  // By rail.
+    Edge { from: "hub", to: "south", total: 50 },
+  ]
+
+  flow = Flow.new(edges, sources: ["port"], sinks: ["south"])
+
+  // 50, by road or by rail.
+  Console.print("{flow.must_travel_through(["port", "hub", "south"])}")
+
+  // 30, by road.
+  Console.print("{flow.must_travel([0, 2])}")
+}
+```
+
+**The answer can be more than you'd get by adding up each way.** Say that 40 came by road and 30 by rail, and the hub sent 60 south and 10 north. Those 10 may have come either way, so only 30 must go south by road, and only 20 by rail. But they can't all have come both ways, and 60 must travel port > hub > south.
+
+The names are checked in this order:
+1. Fewer than two fail with `:too_short`, and the first step that has no edge fails with `:no_edge_between`, as for `edges_along`.
+2. If all the edges of some step carry nothing, the answer is 0.
+3. If a step comes twice, however many edges it has, the call fails with `:repeated_step`, which names the first step to be met a second time.
+
 ## Traffic with loops
 
-Visitors go back a page, and parcels are returned. So for `must_travel` and `certain_stretches`, an explanation is any set of these that adds up to the totals:
+Visitors go back a page, and parcels are returned. So for `must_travel`, `must_travel_through` and `certain_stretches`, an explanation is any set of these that adds up to the totals:
 - Trips from a source to a sink, which may pass any node or edge more than once.
 - Round trips, which end where they began and may also repeat nodes and edges. They needn't meet any trip, and a stretch may run across any point of one.
 
@@ -88,7 +120,7 @@ A loop may be certain the whole way round from several starts, and not always fo
 
 ## Speed
 
-`Flow.new` takes up to a second for a million edges. `certain_stretches` takes time in proportion to the number of edges plus the length of its answer, apart from sorting it, and 0.4 s for a million short stretches. That's so with loops too, however large their totals are, and a loop of a million edges takes 0.2 s. `must_travel` and `edges_along` only look at the edges or nodes that you give them.
+`Flow.new` takes up to a second for a million edges. `certain_stretches` takes time in proportion to the number of edges plus the length of its answer, apart from sorting it, and 0.4 s for a million short stretches. That's so with loops too, however large their totals are, and a loop of a million edges takes 0.2 s. `must_travel`, `must_travel_through` and `edges_along` only look at the edges or nodes that you give them. Asking about 100,000 names takes 0.02 s, however many edges join them.
 
 `explain` is quick at a busy hub, whichever way its traffic goes, and its time there grows about in proportion to the edges. It takes 0.2 s for 10,000 suppliers and 100,000 customers, and 0.5 s for twice as many. Finding the loops costs no more than the flow's size plus the loops' lengths.
 
@@ -100,15 +132,17 @@ Elsewhere, one path can cost a search of much of the network. These shapes are k
 ## How sure you can be
 
 **Proved,** for every input (meaning.stet defines the terms, and proved.stet has the laws about every explanation):
-- `Flow.new`, `explain`, `must_travel`, `certain_stretches` and `edges_along` always end, and never panic.
+- `Flow.new`, `explain`, `must_travel`, `must_travel_through`, `certain_stretches` and `edges_along` always end, and never panic.
 - `Flow.new` accepts exactly the totals that balance, have none that's negative, and have no node that's both a source and a sink. It keeps them unchanged. Otherwise it names the first negative total, or else the first source that's also a sink, or else all the nodes that don't balance and no others, each once and with its true gap.
 - The paths and loops from `explain` add up to exactly each edge's total, and there are no more of them than edges that carry flow. Each path leads from a source to a sink, each loop closes, neither passes a node twice, and each carries something.
 - All the loops are taken out, so the paths make none between them. Each path is the widest that the loops and the earlier paths leave room for.
 - `certain_stretches` always answers. `must_travel` answers for any edges that join, unless they all carry flow and one is there twice. Then it names the first to be met a second time.
 - `must_travel` is exact, with loops or without. No explanation sends less along the stretch, and some explanation sends just that much.
+- `must_travel_through` is exact in the same way, counting each pass through the nodes whichever edges it takes. It checks the names in the order given above, refuses nothing else, and names the right step.
+- Where each step has just one edge, and `must_travel` gives an amount for those edges, `must_travel_through` gives the same.
 - Every explanation contains each stretch from `certain_stretches`, and its amount is what `must_travel` says. None is repeated, has an edge twice, or could be longer without one. A loop is listed from only one start, which has the largest amount, and in a tie the lowest edge index.
 - Whatever has no edge twice and is in every explanation is part of a listed stretch, reading a listed loop as a ring. If it can't be made longer, it's listed itself, unless it's a listed loop from another start.
-- In a flow with no loops, every trip is a path that passes no node twice, and there are no round trips. All of the above holds for explanations by such paths alone, and `must_travel` answers for any edges that join.
+- In a flow with no loops, every trip is a path that passes no node twice, and there are no round trips. What's said above of `must_travel` and `certain_stretches` holds for explanations by such paths alone, and `must_travel` answers for any edges that join.
 - `edges_along` succeeds just when it's given two or more nodes with exactly one edge from each to the next, and returns those edges.
 - The names from `nodes_along` are always a trip along just the edges that it was given. It doesn't panic for edges that join, and that they do is checked on every call.
 
@@ -122,6 +156,7 @@ Elsewhere, one path can cost a search of much of the network. These shapes are k
 - The order of the certain stretches, on random flows of that size, and the order of the gaps, on examples.
 - Which of the other `StretchError`s is given and what it names, and the wording of every failure.
 - That the work of `certain_stretches` is in proportion to the flow and the answer, and that `edges_along` and `must_travel` don't slow down in a large flow, on many shapes of flow, with loops and without.
+- That `must_travel_through` doesn't slow down in a large flow, or with the number of ways to make the trip.
 - That the work of `explain` is in proportion to the flow and the answer when it finds loops, and at busy hubs, on many shapes of each.
 
-The tests also compare small random flows with a model that tries every path, trip and round trip and every explanation, and test/large.stet runs flows of up to a million edges.
+The tests also compare small random flows with a model that tries every path, trip and round trip and every explanation, and test/large.stet runs flows of up to two million edges.

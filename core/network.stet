@@ -21,7 +21,7 @@ pub type Network {
   pub readonly links: List<Link>,
   // The edges that leave each node, in the order that they were given.
   pub readonly exits: List<List<Int>>,
-  // For the first edge from one node to another, what all the edges between the two carry.
+  // For the first edge from one node to another, what it and its parallel edges carry in all.
   pub readonly pooled: List<i128>,
   // A node's number is the position of its name.
   numbers: Map<Text, ()>,
