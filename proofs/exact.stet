@@ -298,7 +298,6 @@ internal proof fn excess_is_all_that_passes(flow: Flow, steps: [Int]) {
     flow.is_made_up_of(traffic) and passes_along(traffic, steps) == max(flow.excess(steps), 0)
   }
 
-  carries_its_own(flow)
   own_excess(flow, steps)
   excess_is_passed(flow, flow.sparing_traffic(flow.own_totals(), steps), steps)
 }

@@ -37,7 +37,6 @@ proof fn part_has_excess(flow: Flow, steps: [Int], start: Int, end: Int) {
   claim if flow.is_round_trip(steps[start..end]) { start == 0 and end == steps.size }
 
   excess_of_part(flow, steps, start, end)
-  carries_its_own(flow)
   own_excess(flow, steps)
   meets_no_node_twice(flow, flow.own_totals(), steps)
 }

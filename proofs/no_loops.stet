@@ -102,7 +102,6 @@ internal proof fn excess_is_enough(flow: Flow, steps: [Int]) {
   }
 
   repeats_need_a_loop(flow, steps)
-  carries_its_own(flow)
   own_excess(flow, steps)
   spec traffic = flow.sparing_traffic(flow.own_totals(), steps)
   if traffic.round_trips.first() is some(trip) { trip_is_path(flow, traffic, trip) }

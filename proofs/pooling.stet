@@ -56,7 +56,6 @@ proof fn pooled_by_name(flow: Flow, steps: [Int], nodes: [Text]) {
       and 0 <= pooled[step] <= node.outflow
   } by {
     first_edge_is_pooled(flow, step)
-    step_is_within_traffic(flow.edges, nodes[at], nodes[at + 1])
   }
 
   claim flow.has_empty_step(nodes) == any step in steps { pooled[step] == 0 }
@@ -71,19 +70,7 @@ proof fn steps_repeat_with_edges(flow: Flow, steps: [Int], nodes: [Text]) {
     }
   }
 
-  prove every at, step in steps { repeats_at(nodes, at + 1) == steps[..at].has(step) } by {
-    step_repeats_with_edge(flow, steps, nodes, at)
-  }
+  prove every at, step in steps { repeats_at(nodes, at + 1) == steps[..at].has(step) }
 
   prove every at in 1..nodes.size { repeats_at(nodes, at) == steps[..at - 1].has(steps[at - 1]) }
-}
-
-proof fn step_repeats_with_edge(flow: Flow, steps: [Int], nodes: [Text], at: Int) {
-  require flow.are_first_edges(steps, nodes), 0 <= at < steps.size
-  claim repeats_at(nodes, at + 1) == steps[..at].has(steps[at])
-
-  prove every earlier in 1..=at {
-    (nodes[earlier - 1] == nodes[at] and nodes[earlier] == nodes[at + 1])
-      == (steps[earlier - 1] == steps[at])
-  }
 }

@@ -60,8 +60,6 @@ proof fn walks_beside(flow: Flow, route: [Int], other: [Int]) {
   require flow.runs_beside(route, other), flow.is_walk(route)
   claim flow.is_trip(other) == flow.is_trip(route),
     flow.is_round_trip(other) == flow.is_round_trip(route)
-
-  prove flow.is_walk(other)
 }
 
 proof fn alike_trips_pass_alike(flow: Flow, trips: [Trip], others: [Trip], nodes: [Text]) {

@@ -123,10 +123,6 @@ proof fn first_edges_pass_alike(flow: Flow, route: [Int], steps: [Int], nodes: [
       (edge == step) == (flow.edges[edge].from == nodes[k] and flow.edges[edge].to == nodes[k + 1])
     }
   }
-
-  prove every at in 0..count {
-    flow.has_nodes_at(route, nodes, at) == has_at(route, steps, at)
-  }
 }
 
 // Pooled traffic can only pass through the nodes by each step's first edge.
@@ -140,7 +136,6 @@ proof fn pooled_passes(flow: Flow, traffic: Traffic, steps: [Int], nodes: [Text]
     every step in trip.edges { flow.is_first_edge(step) }
   } by {
     taken_edge_is_loaded(all, step)
-    prove load_on(all, step) == flow.pooled_totals(flow.edges.size)[step]
   }
 
   prove every at, trip in traffic.trips {
@@ -155,7 +150,6 @@ proof fn pooled_passes(flow: Flow, traffic: Traffic, steps: [Int], nodes: [Text]
       == passes_in(trip.edges + trip.edges, steps, trip.edges.size)
   } by {
     prove all[traffic.trips.size + at] == trip
-    first_edges_pass_alike(flow, trip.edges + trip.edges, steps, nodes, trip.edges.size)
   }
 }
 
@@ -174,7 +168,6 @@ proof fn names_make_a_stretch(flow: Flow, nodes: [Text]) {
 
   pooled_excess(flow, steps, nodes)
   steps_repeat_with_edges(flow, steps, nodes)
-  prove flow.is_walk(steps)
   prove every at in 1..nodes.size {
     flow.excess_through(nodes)
       <= totals[steps[at - 1]]
@@ -215,27 +208,11 @@ spec fn Flow.are_only_edges(self, steps: [Int], nodes: [Text]) -> Bool {
   @passes(steps, nodes) and every at in 1..nodes.size { @has_one_edge(nodes[at - 1], nodes[at]) }
 }
 
-proof fn only_edge_has_it_all(flow: Flow, step: Int) {
-  require 0 <= step < flow.edges.size, flow.has_one_edge(flow.edges[step].from, flow.edges[step].to)
-
-  spec edge = flow.edges[step]
-  claim flow.is_first_edge(step), total_between(flow.edges, edge.from, edge.to) == edge.total
-
-  prove every other, each in flow.edges {
-    other == step or each.from != edge.from or each.to != edge.to
-  }
-
-  prove total_between(flow.edges[..step], edge.from, edge.to) == 0
-  prove total_between(flow.edges[step + 1..], edge.from, edge.to) == 0
-}
-
 proof fn excess_of_only_edges(flow: Flow, steps: [Int], nodes: [Text]) {
   require flow.are_only_edges(steps, nodes)
   claim flow.excess_through(nodes) == flow.excess(steps)
 
   if steps.last() is some(last) {
-    prove flow.has_one_edge(nodes[steps.size - 1], nodes[steps.size])
-    only_edge_has_it_all(flow, last)
     excess_of_only_edges(flow, steps[..steps.size - 1], nodes[..steps.size])
   }
 }
@@ -251,14 +228,9 @@ internal proof fn only_edges_are_like_names(flow: Flow, steps: [Int], nodes: [Te
     prove every at, step in steps {
       flow.is_first_edge(step)
         and flow.edges[step].total == total_between(flow.edges, nodes[at], nodes[at + 1])
-    } by {
-      prove flow.has_one_edge(nodes[at + 1 - 1], nodes[at + 1])
-      only_edge_has_it_all(flow, step)
     }
 
     steps_repeat_with_edges(flow, steps, nodes)
     pooled_by_name(flow, steps, nodes)
-    prove every at in 1..nodes.size { flow.has_edge(nodes[at - 1], nodes[at]) }
-    prove flow.has_empty_step(nodes) == not flow.carries_flow(steps)
   }
 }
