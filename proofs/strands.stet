@@ -155,6 +155,7 @@ proof fn lines_up(
     prove flow.network.bypassing(steps[size - 1]) < flow.edges[steps[at]].total
     most_is_widest(flow, widest, steps[size - 1])
     prove line[place - at + size - 2] == steps[size - 2]
+    joins_by_number(flow, steps, size - 1)  // This saves a long search.
     prove flow.way_after(steps[size - 2], widest) == steps[size - 1]
     if place - at + size > line.size {
       // The line wouldn't have stopped short of this edge.
@@ -176,6 +177,7 @@ proof fn lines_up(
     prove flow.network.merging(steps[0]) < flow.edges[steps[at]].total
     most_is_widest(flow, widest, steps[0])
     prove line[place - at + 1] == steps[1]
+    joins_by_number(flow, steps, 1)  // This saves a long search.
     prove flow.way_before(steps[1], widest) == steps[0]
     if place < at {
       // The line would have gone back as far as this edge.
