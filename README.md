@@ -133,20 +133,27 @@ Elsewhere, one path can cost a search of much of the network. These shapes are k
 
 **Proved,** for every input (meaning.stet defines the terms, and proved.stet has the laws about every explanation):
 - `Flow.new`, `explain`, `must_travel`, `must_travel_through`, `certain_stretches` and `edges_along` always end, and never panic.
-- `Flow.new` accepts exactly the totals that balance, have none that's negative, and have no node that's both a source and a sink. It keeps them unchanged. Otherwise it names the first negative total, or else the first source that's also a sink, or else all the nodes that don't balance and no others, each once and with its true gap.
+- `Flow.new` accepts exactly the totals that balance, have none that's negative, and have no node that's both a source and a sink. It keeps them unchanged. To balance, a source has to send at least what it receives, a sink at most that, and any other node just that.
+- When `Flow.new` refuses, it names the first negative total, or else the first source that's also a sink, or else all the nodes that don't balance and no others, each once and with its true gap.
 - The paths and loops from `explain` add up to exactly each edge's total, and there are no more of them than edges that carry flow. Each path leads from a source to a sink, each loop closes, neither passes a node twice, and each carries something.
 - All the loops are taken out, so the paths make none between them. Each path is the widest that the loops and the earlier paths leave room for.
-- `certain_stretches` always answers. `must_travel` answers for any edges that join, unless they all carry flow and one is there twice. Then it names the first to be met a second time.
+- `certain_stretches` always answers. `must_travel` refuses edges that join only if they all carry flow and one is there twice, and then it names the first to be met a second time.
 - `must_travel` is exact, with loops or without. No explanation sends less along the stretch, and some explanation sends just that much.
 - `must_travel_through` is exact in the same way, counting each pass through the nodes whichever edges it takes. It checks the names in the order given above, refuses nothing else, and names the right step.
 - Where each step has just one edge, and `must_travel` gives an amount for those edges, `must_travel_through` gives the same.
-- Every explanation contains each stretch from `certain_stretches`, and its amount is what `must_travel` says. None is repeated, has an edge twice, or could be longer without one. A loop is listed from only one start, which has the largest amount, and in a tie the lowest edge index.
+- Every explanation contains each stretch from `certain_stretches`, and its amount is what `must_travel` says. None is listed twice or has an edge twice, and none would still be certain with a new edge at either end. A loop is listed from only one start, which has the largest amount, and in a tie the lowest edge index.
 - Whatever has no edge twice and is in every explanation is part of a listed stretch, reading a listed loop as a ring. If it can't be made longer, it's listed itself, unless it's a listed loop from another start.
 - In a flow with no loops, every trip is a path that passes no node twice, and there are no round trips. What's said above of `must_travel` and `certain_stretches` holds for explanations by such paths alone, and `must_travel` answers for any edges that join.
 - `edges_along` succeeds just when it's given two or more nodes with exactly one edge from each to the next, and returns those edges.
-- The names from `nodes_along` are always a trip along just the edges that it was given. It doesn't panic for edges that join, and that they do is checked on every call.
+- The names from `nodes_along` are always a trip along just the edges that it was given. It checks on every call that those edges exist and join, and panics only if they don't.
 
-**Where the proofs stop.** They take Stet's standard library as given, including some code of it that isn't proved, and suppose that memory doesn't run out. They say nothing of how long a call takes. `stet add` counts the panics, guards and loops in the code without using these proofs, so it still lists some.
+**Where the proofs stop:**
+- "Every explanation" means those whose trips start only at sources and end only at sinks. So whatever comes back to a source is taken to leave it again. If returned parcels stay there, give it two names, as for a depot.
+- They limit how many routes `explain` gives, but don't say that the routes are short. Its loops can be thousands of times longer than they need to be, and take gigabytes (REVIEWS.md has examples).
+- They say nothing of how long a call takes, and suppose that memory doesn't run out.
+- They take Stet's standard library as given, including some code of it that isn't proved.
+
+`stet add` doesn't use these proofs, so it still lists some possible panics, and loops in the code that may not end.
 
 **Checked on every call** of `explain`, as well as proved: each route is a real path or loop, and no flow is left over.
 
