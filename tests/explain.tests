@@ -31,6 +31,13 @@ test "the README's flow has the README's paths" {
   expect routes_of(parcel_flow()) == "porthubsouth=60 airporthubnorth=30 porthubnorth=10"
 }
 
+test "a visitor who may have gone back makes one path and one loop" {
+  flow = Flow.new(edges_of("ad>home=1 home>item=4 item>home=3 item>paid=1"), ["ad"], ["paid"])
+  expect routes_of(flow) == "adhomeitempaid=1 homeitemhome=3"
+  expect flow.certain_stretches().map(each => "{each.amount} {each.edges}")
+    == ["3 [1, 2]", "1 [0, 1]", "1 [1, 3]"]
+}
+
 test "the widest path needn't begin with the heaviest edge" {
   expect explained("s>a=6 a>t=3 a>b=3 b>t=3 s>c=4 c>t=4") == "sct=4 sabt=3 sat=3"
 }
