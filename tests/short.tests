@@ -1,0 +1,73 @@
+// Totals that are made from known routes should come back as about that many, and about as short,
+// however the edges are listed.
+
+import random
+import unravel { Edge, Explanation, Flow, Route }
+import ./samples { Order, in_order }
+
+// A loop through a few of that many nodes, along edges of its own.
+fn random_loop(edit rng: random.Rng, nodes: Int, total: Int) -> List<Edge> {
+  stops = Set.of(List.filled_by(1 + rng.below(6), _ => "{rng.below(nodes)}")).keys()
+  List.filled_by(stops.size, at => Edge {
+    from: stops[at],
+    to: stops[(at + 1) % stops.size],
+    total,
+  })
+}
+
+test "where loops share no edge, each edge comes back in just one loop" (seed: u64) {
+  var rng = random.new(seed), edges = List<Edge>()
+  nodes = 1 + rng.below(30)
+  most = [1, 4, 1_000_000][rng.below(3)]
+  for _ in 0..rng.below(40) {
+    edges.extend(random_loop(edit rng, nodes, 1 + rng.below(most)))
+  }
+
+  for order in Order.all {
+    loops = Flow.new(in_order(edges, order), [], []).explain().loops
+    expect loops.flat_map(route => copy route.edges).sorted()
+      == List.filled_by(edges.size, at => at)
+  }
+}
+
+test "loops that share no edge and differ in weight come back just as they were" (seed: u64) {
+  var rng = random.new(seed), totals = List.filled_by(rng.below(40), at => 1 + at)
+  rng.shuffle(edit totals)
+  nodes = 1 + rng.below(30)
+  made = totals.map(total => random_loop(edit rng, nodes, total))
+
+  for order in Order.all {
+    loops = Flow.new(in_order(made.join([]), order), [], []).explain().loops
+    expect loops.map(route => (route.weight, route.edges.size)).sorted()
+      == made.map(edges => (edges[0].total, edges.size)).sorted()
+  }
+}
+
+// Each group goes from "0" to the last stop along edges of its own, by some of the stops between.
+fn random_line(edit rng: random.Rng, last: Int, groups: [Int]) -> List<Edge> {
+  var edges = List<Edge>()
+  for total in groups {
+    var reached = 0
+    for stop in 1..=last {
+      if stop < last and rng.chance(0.2) { continue }
+      edges.push(Edge { from: "{reached}", to: "{stop}", total })
+      reached = stop
+    }
+  }
+
+  edges
+}
+
+test "a way back costs at most one more route, however much of the traffic takes it" (seed: u64) {
+  var rng = random.new(seed)
+  last = 1 + rng.below(20)
+  groups = Set.of(List.filled_by(1 + rng.below(20), _ => 1 + rng.below(1000))).keys()
+  back = if rng.chance(0.3) { groups.sum() } else { rng.below(groups.sum()) }
+  edges = random_line(edit rng, last, groups) + [Edge { from: "{last}", to: "0", total: back }]
+
+  for order in Order.all {
+    Explanation { paths, loops } = Flow.new(in_order(edges, order), ["0"], ["{last}"]).explain()
+    expect loops.sum(route => route.weight) == back
+    expect paths.size + loops.size <= groups.size + 1
+  }
+}
