@@ -28,7 +28,10 @@
 - A source or a sink may be listed twice, or be on no edge. A flow that only circulates needs neither.
 - A negative total is reported before a node that's both a source and a sink, and that before any gaps. Only the first of either is named.
 - A gap is the inflow less the outflow. Gaps are listed in the order in which the edges first name their nodes.
-- Loops are taken out as they're met, following edges in the order given, and not widest first. Traffic both ways between two nodes is a loop, and so is a way back from a sink to a source.
+- All the loops come out before any path. Each carries all that its narrowest edge has left, and leaves each of its nodes by the edge with most left, of those from which a loop can still be reached.
+- So if the totals are made only of loops that share no edge, then each edge comes back in just one loop, in whatever order the edges are listed. If those loops also differ in weight, they're just the ones that come back.
+- Beyond that, a caller can't rely on which loops are taken, on their order, or on the edge that each begins with. They needn't be the fewest, the shortest or the widest, and they may change if the edges are listed in another order, or in a later version.
+- Traffic both ways between two nodes is a loop, and so is a way back from a sink to a source.
 - In a tie, a caller can rely on getting one of the widest paths, and the same one on every call and every run. Which one isn't promised. It may change if the edges are listed in another order, or in a later version, and then the later paths, their weights and their number may change too.
 - An edge that carries nothing is in no route and makes no loop. Nothing must travel a stretch that has one.
 - For the questions about stretches, an explanation is any set of trips and round trips, with whole positive weights, that adds up to every total. A trip leads from a source to a sink. A round trip ends where it began, needn't meet any trip, and has no start, so a stretch may run across any point of it. Both may repeat nodes and edges, and amounts count passes.

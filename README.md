@@ -37,7 +37,7 @@ demo/main.stet is a longer example. Build it with `stet build demo/main.stet -o 
 | Call | What it does |
 |-|-|
 | `Flow.new(edges, sources, sinks)` | Checks the totals. If they don't balance, it fails with `:unbalanced(report)`, which lists each such node with its inflow, outflow and gap. It also refuses a negative total, and a node that's both a source and a sink. |
-| `flow.explain()` | Takes out the loops, and then the widest path again and again. The result is short, but may not be the shortest. Which of equally wide paths it takes isn't promised, but the same input always gives the same answer. |
+| `flow.explain()` | Takes out the loops, following the edge with most left at each node, and then the widest path again and again. The result is short, but may not be the shortest. Which of equally wide paths it takes isn't promised, but the same input always gives the same answer. |
 | `flow.must_travel(edges)` | The least that any explanation sends along those edges in a row. It fails if they don't join. It's 0 if one of them carries nothing, and otherwise it fails with `:repeated_edge` if one is there twice. |
 | `flow.must_travel_through(nodes)` | The least that any explanation sends through those named nodes in a row, by whichever edges. It's an `i128`, since it may not fit in an Int. |
 | `flow.certain_stretches()` | The stretches that every explanation contains, each as long as it can be, with the largest amounts first. None has an edge twice, and a whole loop is listed from only one start. |
@@ -122,7 +122,7 @@ A loop may be certain the whole way round from several starts, and not always fo
 
 `Flow.new` takes up to a second for a million edges. `certain_stretches` takes time in proportion to the number of edges plus the length of its answer, apart from sorting it, and 0.4 s for a million short stretches. That's so with loops too, however large their totals are, and a loop of a million edges takes 0.2 s. `must_travel`, `must_travel_through` and `edges_along` only look at the edges or nodes that you give them. Asking about 100,000 names takes 0.02 s, however many edges join them.
 
-`explain` is quick at a busy hub, whichever way its traffic goes, and its time there grows about in proportion to the edges. It takes 0.2 s for 10,000 suppliers and 100,000 customers, and 0.5 s for twice as many. Finding the loops costs no more than the flow's size plus the loops' lengths.
+`explain` is quick at a busy hub, whichever way its traffic goes, and its time there grows about in proportion to the edges. It takes 0.2 s for 10,000 suppliers and 100,000 customers, and 0.5 s for twice as many. Finding the loops costs about the flow's size plus the loops' lengths.
 
 Elsewhere, one path can cost a search of much of the network. These shapes are known to be slow:
 - **A large mesh, where paths keep crossing.** With 20 layers, it takes about a second for 100,000 edges, and 19 s for a million. With 200,000 edges, a square grid takes 8 s, and 2,000 narrow layers take 13 s.
@@ -159,6 +159,7 @@ Elsewhere, one path can cost a search of much of the network. These shapes are k
 
 **Only tested:**
 - Which loops are taken out. Those of random flows of up to 41 nodes are compared with a plain search.
+- That loops which share no edge come back with each edge in just one loop, and that a way back along a line adds at most one route, on random flows in four orders.
 - That the same input gives the same explanation, even where paths tie. The compiler also checks that `Flow.new` and `explain` use no clock, random numbers or anything else outside their arguments.
 - The order of the certain stretches, on random flows of that size, and the order of the gaps, on examples.
 - Which of the other `StretchError`s is given and what it names, and the wording of every failure.
@@ -166,4 +167,4 @@ Elsewhere, one path can cost a search of much of the network. These shapes are k
 - That `must_travel_through` doesn't slow down in a large flow, or with the number of ways to make the trip.
 - That the work of `explain` is in proportion to the flow and the answer when it finds loops, and at busy hubs, on many shapes of each.
 
-The tests also compare small random flows with a model that tries every path, trip and round trip and every explanation, and test/large.stet runs flows of up to two million edges.
+The tests also compare small random flows with a model that tries every path, trip and round trip and every explanation, and test/large.stet runs flows of up to two million edges. test/orders.stet runs large ones as given, reversed, sorted by name and shuffled.

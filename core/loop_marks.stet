@@ -29,7 +29,7 @@ pub spec fn LoopSearch.has_sound_trail(self) -> Bool {
   links = @network.links
   count = @network.nodes.size
   @marks.size == count
-    and @ruled_out.size == count
+    and @exits.size == count
     and @ranks.size == count
     and @start <= count
     and (every node in 0..@start { @is_finished(node) })
@@ -47,10 +47,24 @@ pub spec fn LoopSearch.has_sound_trail(self) -> Bool {
     and every node, rank in @ranks { not @is_finished(node) or 0 <= rank < @finished() }
 }
 
+spec fn is_exit_at(exit: Exit, links: [Link], node: Int) -> Bool {
+  0 <= exit.edge < links.size and links[exit.edge].from == node and links[exit.edge].to == exit.to
+}
+
+spec fn are_exits_at(exits: [Exit], links: [Link], node: Int) -> Bool {
+  every exit in exits { is_exit_at(exit, links, node) }
+}
+
+spec fn lists(exits: [Exit], edge: Int) -> Bool {
+  any exit in exits { exit.edge == edge }
+}
+
 spec fn LoopSearch.rules_out_only_dead_ends(self, left: [Int]) -> Bool {
-  @ruled_out.size == @network.exits.size and every node, exits in @network.exits {
-    every at, edge in exits { at >= @ruled_out[node] or @is_dead_end(edge, left) }
-  }
+  @exits.size == @network.nodes.size
+    and (every node, exits in @exits { are_exits_at(exits.items(), @network.links, node) })
+    and every edge, link in @network.links {
+      lists(@exits[link.from].items(), edge) or @is_dead_end(edge, left)
+    }
 }
 
 // What the search has learned so far is true of the flow that's left.

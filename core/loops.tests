@@ -20,7 +20,7 @@ test loops_in {
   "s>a=2 a>b=5 b>a=3 b>t=2"       => [[1, 2]]
   "s>t=5 t>s=2"                   => [[0, 1]]
   "s>t=1 a>b=1 b>c=1 c>a=1"       => [[1, 2, 3]]
-  "a>b=3 b>a=1 b>c=2 c>a=2"       => [[0, 1], [0, 2, 3]]
+  "a>b=3 b>a=1 b>c=2 c>a=2"       => [[0, 2, 3], [0, 1]]
   "a>b=1 b>c=2 c>b=2 b>a=1"       => [[1, 2], [0, 3]]
-  "a>b=2 a>b=1 b>a=1 b>a=2"       => [[0, 2], [0, 3], [1, 3]]
+  "a>b=2 a>b=1 b>a=1 b>a=2"       => [[0, 3], [1, 2]]
 }

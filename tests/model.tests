@@ -52,7 +52,8 @@ fn node_names(edges: [Edge]) -> List<Text> {
   names.keys()
 }
 
-// The loop that's met first, by following the first edge from which a loop can still be reached.
+// The loop that's met first, by following the edge with most left of those from which a loop can
+// still be reached, or the first of them in a tie.
 pub fn first_loop(edges: [Edge]) -> Route? {
   var live = List.filled_by(edges.size, step => step).filter(step => edges[step].total > 0)
   loop {
@@ -72,7 +73,8 @@ pub fn first_loop(edges: [Edge]) -> Route? {
       }
     }
 
-    step = try live.first_where(step => edges[step].from == node)
+    exits = live.filter(step => edges[step].from == node)
+    step = try exits.min_by(step => (-edges[step].total, step))
     trail.push(step)
     node = edges[step].to
   }
