@@ -112,10 +112,36 @@ fn run_lines(order: Order) {
   check(paths.size + loops.size <= 300, "300 routes should be enough")
 }
 
+// Each consignment goes from its supplier by the port, a depot and the hub to its customer.
+fn run_consignments(count: Int, order: Order) {
+  suppliers = List.filled_by(count, at => if at % 2 == 0 { "a{at}" } else { "z{at}" })
+  customers = List.filled_by(count, at => "c{at}")
+  sizes = List.filled_by(count, scattered)
+  var edges = List<Edge>()
+  for at, size in sizes {
+    edges.extend([link(suppliers[at], "port", size), link("hub", customers[at], size)])
+  }
+
+  for depot in 0..count / 10 {
+    load = sizes[10 * depot..10 * depot + 10].sum()
+    edges.extend([link("port", "d{depot}", load), link("d{depot}", "hub", load)])
+  }
+
+  flow = Flow.new(in_order(edges, order), suppliers, customers)
+  Explanation { paths, loops } = explained("{count} consignments", order, flow)
+  check(loops.is_empty() and paths.size <= count * 6 / 5, "there should be about a path for each")
+  if count == 200_000 {
+    nodes = flow.nodes_along(paths[0].edges)
+    check(paths[0].weight == 999_955, "the first path should have the largest consignment")
+    check(nodes.first() == "a186766" and nodes.last() == "c186766", "it should go to its customer")
+  }
+}
+
 fn main() {
   for order in Order.all {
     run_lines(order)
     run_two_way(order)
+    for count in [200_000, 400_000] { run_consignments(count, order) }
     for count in [50_000, 100_000] {
       run_visits("falling", List.filled_by(count, at => count - at), order)
       run_visits("rising", List.filled_by(count, at => at + 1), order)
