@@ -4,6 +4,7 @@
 import random
 import tasks { Limits }
 import unravel { Edge, Flow }
+import ./samples { Order, in_order }
 
 const quickly = Limits { cpu: :total(100ms) }
 
@@ -182,8 +183,10 @@ test "asking by names doesn't slow down with the number of ways to make the trip
   expect tasks.isolated(limits, () => flow.must_travel_through(names)) == travelers
 }
 
-// Explains the flow again, and may only take a fixed time for each edge of the flow and the answer.
-fn expect_quick_explanation(flow: Flow, per_edge: Duration) {
+// However the edges are listed, explaining them may only take a fixed time for each edge of the
+// flow and the answer.
+fn expect_quick_explanation(given: Flow, per_edge: Duration) {
+  flow = Flow.new(in_order(given.edges, each(Order.all)), given.sources, given.sinks)
   explanation = flow.explain()
   size = flow.edges.size + (explanation.paths + explanation.loops).sum(route => route.edges.size)
   expect tasks.isolated(Limits { cpu: :total(per_edge * size) }, () => flow.explain())
@@ -215,7 +218,6 @@ fn Journey.add_loops(edit self, circling: Circling, count: Int) {
 test "the work of finding loops is in proportion to the flow's size plus the loops' lengths" {
   var journey = Journey { rng: random.new(1) }
   for _ in 0..2 { journey.add_loops(each(Circling.all), 2000) }
-  if each(false, true) { journey.edges.reverse() }
   expect_quick_explanation(journey.flow(), per_edge: 1us)
 }
 
@@ -305,4 +307,34 @@ test "the work at several hubs in a row is in proportion to the flow's size plus
   var journey = Journey { rng: random.new(1) }
   for _ in 0..3 { journey.add_stages(1, lanes: each(300, 3000)) }
   expect_quick_explanation(journey.flow(), per_edge: 2us)
+}
+
+// Consignments that each come into the port and leave the hub at the same size. Each link from the
+// port to the hub carries a few of them, either directly or by a depot of its own.
+fn two_hubs(count: Int, most: Int, spokes: Spokes, has_depots: Bool) -> List<Edge> {
+  var rng = random.new(1)
+  sizes = List.filled_by(count, _ => 1 + rng.below(most))
+  var edges = spokes_for(sizes, spokes, "customer")
+  for edge in spokes_for(sizes, spokes, "supplier") {
+    edges.push(link(edge.to, if edge.from == "hub" { "port" } else { edge.from }, edge.total))
+  }
+
+  for group in sizes.chunks(10) {
+    next = if has_depots { "depot {edges.size}" } else { "hub" }
+    edges.push(link("port", next, group.sum()))
+    if has_depots { edges.push(link(next, "hub", group.sum())) }
+  }
+
+  edges
+}
+
+test "the work between two hubs is in proportion to their edges, however they're joined" {
+  edges = two_hubs(8000, most: 1_000_000, spokes: each(Spokes.all), has_depots: each(false, true))
+  expect_quick_explanation(end_to_end(with_mirror_image(edges)), per_edge: 2us)
+}
+
+test "the work between two hubs is in proportion to their edges, whatever their number and totals" {
+  most = each(1, 100, 10_000, 1_000_000_000_000)
+  edges = two_hubs(each(2000, 8000), most, spokes: :direct, has_depots: true)
+  expect_quick_explanation(end_to_end(with_mirror_image(edges)), per_edge: 2us)
 }
