@@ -44,10 +44,10 @@ pub type Flow {
   pub readonly sinks: List<Text>,
   internal readonly network: Network,
   // The edges of one of the flow's loops, if it has any. Without one, `must_travel` has less to
-  // check.
+  // check, and `explain` needn't look for loops again.
   first_loop: List<Int>?,
   // If it has none, an order of its nodes that shows so.
-  ranks: ProofOnly<List<Int>>,
+  ranks: List<Int>,
 }
   claim @network.describes(@edges, @sources, @sinks)
   claim is_flow(@edges, @sources, @sinks)
@@ -57,7 +57,8 @@ pub type Flow {
   claim if @first_loop is some(steps) {
     @circulates(steps)
   } else {
-    is_ranked(@network.links, @edges.map(edge => edge.total), @ranks)
+    @ranks.size == @network.nodes.size
+      and is_ranked(@network.links, @edges.map(edge => edge.total), @ranks)
   }
 
 // Checks that the totals balance. Routes may start only at `sources` and end only at `sinks`, and
@@ -120,15 +121,16 @@ pub fn Flow.explain(self) -> Explanation uses nothing {
   claim every at in 1..result.paths.size { result.paths[at - 1].weight >= result.paths[at].weight }
 
   var books = Ledger.new(self)
-  ranks = peel_loops(edit books, @network)
+  ranks = if @first_loop is none { copy @ranks } else { peel_loops(edit books, @network) }
   spec without_loops = books
   peel_paths(edit books, ranks)
   proof all_loops_are_out(self, without_loops.left, ranks, books.paths, books.loops)
   books.finish()
 }
 
-// Takes out loops until there are none. For proofs, it returns the ranks that show so.
-fn peel_loops(edit books: Ledger, numbered: Network) -> ProofOnly<List<Int>> {
+// Takes out loops until there are none. It returns a rank for each node, such that whatever is left
+// leads from higher ranks to lower.
+fn peel_loops(edit books: Ledger, numbered: Network) -> List<Int> {
   proved require books.paths.is_empty(), identical(numbered, books.flow.network)
   claim never panics
   claim terminates
@@ -148,7 +150,7 @@ fn peel_loops(edit books: Ledger, numbered: Network) -> ProofOnly<List<Int>> {
 }
 
 // Takes out the widest path until there are none.
-fn peel_paths(edit books: Ledger, ranks: ProofOnly<List<Int>>) {
+fn peel_paths(edit books: Ledger, ranks: [Int]) {
   proved require books.paths.is_empty(), ranks.size == books.surplus.size
   proved require is_ranked(books.flow.network.links, books.left, ranks)
   claim never panics

@@ -31,6 +31,7 @@ pub spec fn LoopSearch.has_sound_trail(self) -> Bool {
   @marks.size == count
     and @exits.size == count
     and @ranks.size == count
+    and @next_rank == @finished()
     and @start <= count
     and (every node in 0..@start { @is_finished(node) })
     and (every depth, edge in @trail {

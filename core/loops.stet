@@ -27,7 +27,8 @@ pub type LoopSearch {
   start: Size = 0,
   pub readonly trail: List<Int> = [],
   // For each node that leads to no loop, how many others were known to before it.
-  pub readonly ranks: ProofOnly<List<Int>>,
+  pub readonly ranks: List<Int>,
+  next_rank: Int = 0,
 }
 
 pub fn LoopSearch.new(network: Network) -> LoopSearch {
@@ -38,7 +39,7 @@ pub fn LoopSearch.new(network: Network) -> LoopSearch {
     network,
     marks: List.filled(network.nodes.size, Mark.open),
     exits: List.filled_by(network.nodes.size, node => exits_of(network, node)),
-    ranks: proof_only(network.nodes.map(_ => 0)),
+    ranks: List.filled(network.nodes.size, 0),
   }
 }
 
@@ -77,9 +78,12 @@ pub fn LoopSearch.next(edit self, left: [Int]) -> List<Int>? {
 
     proof trail_is_short(self)
     exit = @widest_exit(node, left) else {
-      @ranks =
-        proof_only(if @is_finished(node) { @ranks } else { @ranks.with_item_at(node, @finished()) })
-      @marks[node] = :leads_to_no_loop
+      if @marks[node] is not :leads_to_no_loop {
+        @marks[node] = :leads_to_no_loop
+        @ranks[node] = @next_rank
+        @next_rank += 1
+      }
+
       if @trail.pop() is none { @start += 1 }
       node = @trail_end()
       continue

@@ -8,6 +8,10 @@
 //
 // The search works outward from that narrowest arc, back to the start and onward to the finish. At
 // a hub, it needs just one way in or out that's wide enough, and doesn't compare them all.
+//
+// Equally wide arcs have their turns from upstream to downstream, so a consignment's way in is open
+// before a search goes back to look for it. Otherwise, that search could try every link between two
+// hubs in vain, and do so again for the next consignment.
 
 part widest_cut
 
@@ -16,7 +20,8 @@ import ./ledger { Ledger }
 import ./walks { is_ranked, never_returns, only_descends }
 import ./ways { Arc, WaySearch }
 
-type Candidate { room: Int, arc: Size }
+// `rank` is that of the node where the arc ends.
+type Candidate { room: Int, rank: Int, arc: Size }
 
 // An edge's arc has the edge's index. Then comes an arc for each node, in order.
 pub type WidestSearch {
@@ -31,11 +36,11 @@ pub type WidestSearch {
   proposed: List<Size> = [],
   // Which nodes are on the start's side of a line that no open arc crosses to the finish's side.
   cut: ProofOnly<List<Bool>>,
-  // An order of the nodes that shows that there's no loop.
-  pub readonly ranks: ProofOnly<List<Int>>,
+  // Whatever is left leads from nodes of higher rank to lower, which shows that there's no loop.
+  pub readonly ranks: List<Int>,
 }
 
-pub fn WidestSearch.new(books: Ledger, ranks: ProofOnly<List<Int>>) -> WidestSearch {
+pub fn WidestSearch.new(books: Ledger, ranks: [Int]) -> WidestSearch {
   proved require ranks.size == books.surplus.size,
     is_ranked(books.flow.network.links, books.left, ranks)
   claim never panics
@@ -46,7 +51,7 @@ pub fn WidestSearch.new(books: Ledger, ranks: ProofOnly<List<Int>>) -> WidestSea
   nodes = start + 2
   arcs = arcs_of(books)
   reversed = arcs.map(arc => Arc { from: arc.to, to: arc.from })
-  all = List.filled_by(arcs.size, arc => Candidate { room: room_on(arc, books), arc })
+  all = List.filled_by(arcs.size, arc => Candidate.new(arc, room_on(arc, books), arcs, ranks))
   WidestSearch {
     closed: Heap.of(all.filter(candidate => candidate.room > 0), is_better),
     onward: WaySearch.new(
@@ -134,7 +139,9 @@ fn WidestSearch.close_narrowed(edit self, books: Ledger) {
     if room > @width { continue }
     @onward.close(arc)
     @back.close(arc)
-    if room > 0 { @closed.push(Candidate { room, arc }, is_better) }
+    if room > 0 {
+      @closed.push(Candidate.new(arc, room, @onward.arcs, @ranks), is_better)
+    }
   }
 }
 
@@ -159,7 +166,7 @@ fn WidestSearch.take_turn(edit self, books: Ledger) -> Size? {
     crosses_the_cut(self, books, other.edges, other.weight)
   }
 
-  Candidate { room, arc } = try @closed.pop(is_better)
+  Candidate { room, arc, .. } = try @closed.pop(is_better)
   @width = room
   arc
 }
@@ -202,7 +209,13 @@ fn room_on(arc: Size, books: Ledger) -> Int {
   Int(min(books.surplus[arc - books.left.size].abs(), i128(Int.max_value())))
 }
 
-// Ties are broken by a fixed order, so that the answer doesn't depend on how the heap works.
+// The finish has no rank of its own, and is below every node.
+fn Candidate.new(arc: Size, room: Int, arcs: [Arc], ranks: [Int]) -> Candidate {
+  Candidate { room, rank: ranks.get(arcs[arc].to) else -1, arc }
+}
+
+// No two arcs tie, so the answer doesn't depend on how the heap works.
 fn is_better(a: Candidate, b: Candidate) -> Bool {
-  a.room > b.room or (a.room == b.room and a.arc < b.arc)
+  if a.room != b.room { return a.room > b.room }
+  a.rank > b.rank or (a.rank == b.rank and a.arc < b.arc)
 }
