@@ -74,8 +74,22 @@ test "a refusal says what's wrong" {
   expect message("s>t=-1", ["t"]) == "edge 0 has a negative total"
   expect message("", ["s"]) == `node "s" is both a source and a sink`
   expect message("a>s=3", [])
-    == `the totals don't balance: `
+    == `the totals don't balance at 2 nodes: `
       + `node "a" receives 0 and sends 3, a gap of -3; source "s" receives 3 and sends 0, a gap of 3`
+}
+
+test "a refusal begins with how many nodes don't balance, unless it's just one" {
+  expect message("s>a=5 a>b=3 b>t=4", ["t"])
+    == `the totals don't balance at 2 nodes: `
+      + `node "a" receives 5 and sends 3, a gap of 2; node "b" receives 3 and sends 4, a gap of -1`
+  expect message("s>a=5 a>b=3 b>t=3", ["t"])
+    == `the totals don't balance: node "a" receives 5 and sends 3, a gap of 2`
+}
+
+test "a refusal counts 100 nodes, and goes on to name them all" {
+  gaps = List.filled_by(100, at => "node \"n{at}\" receives 1 and sends 0, a gap of 1")
+  expect message(List.filled_by(100, at => "s>n{at}=1").join(" "), [])
+    == "the totals don't balance at 100 nodes: {gaps.join("; ")}"
 }
 
 type Place = s | t | a | b
