@@ -1,3 +1,4 @@
+import random
 import unravel { Edge, Flow, Imbalance }
 import ./model
 import ./samples { edges_of, flow_of }
@@ -90,6 +91,17 @@ test "a refusal counts 100 nodes, and goes on to name them all" {
   gaps = List.filled_by(100, at => "node \"n{at}\" receives 1 and sends 0, a gap of 1")
   expect message(List.filled_by(100, at => "s>n{at}=1").join(" "), [])
     == "the totals don't balance at 100 nodes: {gaps.join("; ")}"
+}
+
+test "the start of any refusal tells how many gaps the rest of it lists" (seed: u64) {
+  var rng = random.new(seed)
+  nodes = 1 + rng.below([3, 300][rng.below(2)])
+  edges = List.filled_by(1 + rng.below(nodes), _ => "s>n{rng.below(nodes)}=1").join(" ")
+  wrong = Set.of(edges_of(edges).map(edge => edge.to)).size
+
+  (start, rest) = message(edges, []).cut(':')
+  expect start.words().filter_map(word => word.to_int()) == if wrong == 1 { [] } else { [wrong] }
+  expect rest?.count("a gap of") == wrong
 }
 
 type Place = s | t | a | b
