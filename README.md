@@ -30,7 +30,7 @@ fn main() {
 }
 ```
 
-If only 55 had gone south, `Flow.new` would fail with `the totals don't balance: node "hub" receives 100 and sends 95, a gap of 5`.
+If only 55 had gone south, `Flow.new` would fail with `the totals don't balance: node "hub" receives 100 and sends 95, a gap of 5`. When two or more nodes are wrong, the message begins with how many, as in `the totals don't balance at 100 nodes: `, and then lists them all.
 
 demo/main.stet is a longer example. Build it with `stet build demo/main.stet -o tmp/demo`, and run `tmp/demo`.
 

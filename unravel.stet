@@ -227,7 +227,9 @@ FlowError is Shown {
       :negative_total(index) => "edge {index} has a negative total"
       :both_source_and_sink(name) => "node \"{name}\" is both a source and a sink"
       :unbalanced(imbalances) => {
-        "the totals don't balance: {imbalances.map(each => "{each}").join("; ")}"
+        // The count comes first, since a log may cut the list short.
+        count = if imbalances.size > 1 { " at {imbalances.size} nodes" } else { "" }
+        "the totals don't balance{count}: {imbalances.map(each => "{each}").join("; ")}"
       }
     }
   }
