@@ -2,7 +2,7 @@
 
 ## Open questions about the spec
 
-**Should asking by names ever give more than adding up each way by hand?** It does. Take port > hub 40 by road and 30 by rail, hub > south 60 and hub > north 10. Then 30 must travel port, hub, south by road and 20 by rail, for which the ticket says 50. But every explanation sends 60, since the sum takes off the same 10 twice. Rule 6 below calls for 60, so that's the answer. The two agree in all of the ticket's numbered cases.
+**Should short loops that share edges come back short too?** They don't always. Following the edge with most left suits loops that keep to their own edges, in any order. But where short loops overlap along a line and their totals steadily rise or fall, it gives loops whose lengths add up to the square of the flow's size, although following the edges as listed would keep those short. README.md measures it, under Speed. The ticket lets some shapes give long loops, so it's left. Running both searches side by side, and keeping the first to finish, could mend it, but would cost every flow with loops more time.
 
 ## What must always hold
 

@@ -120,14 +120,25 @@ A loop may be certain the whole way round from several starts, and not always fo
 
 ## Speed
 
-`Flow.new` takes up to a second for a million edges. `certain_stretches` takes time in proportion to the number of edges plus the length of its answer, apart from sorting it, and 0.4 s for a million short stretches. That's so with loops too, however large their totals are, and a loop of a million edges takes 0.2 s. `must_travel`, `must_travel_through` and `edges_along` only look at the edges or nodes that you give them. Asking about 100,000 names takes 0.02 s, however many edges join them.
+`Flow.new` takes up to about a second for a million edges. `certain_stretches` takes time in proportion to the number of edges plus the length of its answer, apart from sorting it, and 0.4 s for a million short stretches. That's so with loops too, however large their totals are, and a loop of a million edges takes 0.2 s. `must_travel`, `must_travel_through` and `edges_along` only look at the edges or nodes that you give them. Asking about 100,000 names takes 0.02 s, however many edges join them.
 
-`explain` is quick at a busy hub, whichever way its traffic goes, and its time there grows about in proportion to the edges. It takes 0.2 s for 10,000 suppliers and 100,000 customers, and 0.5 s for twice as many. Finding the loops costs about the flow's size plus the loops' lengths.
+**The list of certain stretches can grow with the square of the flow.** Take a line of 30,000 edges that each carry 15,000, where 1 gets on and 1 gets off at each stop between its ends. That's 89,998 edges, and the stretches have 225 million between them, which takes about 2 s and 3.6 GB. If you only need a few amounts, ask `must_travel` for those.
 
-Elsewhere, one path can cost a search of much of the network. These shapes are known to be slow:
-- **A large mesh, where paths keep crossing.** With 20 layers, it takes about a second for 100,000 edges, and 19 s for a million. With 200,000 edges, a square grid takes 8 s, and 2,000 narrow layers take 13 s.
-- **Two hubs with many wide links between them,** if the totals into the first and out of the second keep taking turns to be the largest. With 100,000 suppliers, 10,000 links and 100,000 customers, that takes about 5 s, against 1 s with random totals.
-- **Many paths that share a long way.** Each path lists all its edges, so 10,000 paths of 10,000 edges take 3 s and 0.8 GB.
+Each time for `explain` below is for the worst of four orders of the edges: as made, reversed, sorted by the name that each leaves, and shuffled.
+
+`explain` is quick at a busy hub, whichever way its traffic goes, and its time there grows about in proportion to the edges. It takes 0.2 s for 10,000 suppliers and 100,000 customers, and 0.5 s for twice as many. That holds between two hubs too, if each consignment leaves the second at the size that it came into the first. 200,000 of those take about a second, and 400,000 about 2 s.
+
+Finding the loops costs about the flow's size plus the loops' lengths. If the totals were made only of loops that share no edge, each edge comes back in just one loop. So 100,000 visits from home to a page, to the next and home again take 0.1 s, and two-way traffic between 300,000 pairs of nodes takes 0.4 s.
+
+Where loops share edges, they can come back far longer than they were. These shapes are known to give long loops:
+- **Short loops that overlap along a line, with totals that steadily rise or fall.** Say that i visitors go from home to page i, to the next page and home, and i more go straight home from page i. With 20,000 pages, that's 60,001 edges. It gives 40,000 loops with 200 million edges in them, in 13 s and 1.6 GB, and that grows with the square of the pages. If instead each visit is to three pages in a row, and the totals fall, the loops have 23 million edges, and take a second and 0.2 GB. With random totals, both are quick.
+- **Trips that cross at random.** 300,000 trips that each pass six of 300,000 nodes make 1.9 million edges. That gives a million paths, and 480,000 loops with 173 million edges in them, in 81 s and 2.5 GB.
+- **Many loops that share a long way.** Each lists all its edges, so 10,000 loops of 10,000 edges take 5 s and 0.8 GB.
+
+One path can cost a search of much of the network. These shapes are known to be slow:
+- **A large mesh, where paths keep crossing.** With 20 layers, it takes about a second for 100,000 edges, and 21 s for a million. With 200,000 edges, a square grid takes 11 s, and 2,000 narrow layers take 8 s.
+- **Two hubs with many wide links between them,** if the totals into the first differ from those out of the second, and the two sides keep taking turns to have the largest. With 100,000 suppliers, 10,000 links and 100,000 customers, that can take a minute.
+- **Many paths that share a long way.** Each path lists all its edges, so 10,000 paths of 10,000 edges take 6 s and 0.8 GB.
 
 ## How sure you can be
 
@@ -149,7 +160,7 @@ Elsewhere, one path can cost a search of much of the network. These shapes are k
 
 **Where the proofs stop:**
 - "Every explanation" means those whose trips start only at sources and end only at sinks. So whatever comes back to a source is taken to leave it again. If returned parcels stay there, give it two names, as for a depot.
-- They limit how many routes `explain` gives, but don't say that the routes are short. Its loops can be thousands of times longer than they need to be, and take gigabytes (REVIEWS.md has examples).
+- They limit how many routes `explain` gives, but don't say that the routes are short. In some flows, its loops are thousands of times longer than they need to be (see Speed).
 - They say nothing of how long a call takes, and suppose that memory doesn't run out.
 - They take Stet's standard library as given, including some code of it that isn't proved.
 
@@ -159,12 +170,12 @@ Elsewhere, one path can cost a search of much of the network. These shapes are k
 
 **Only tested:**
 - Which loops are taken out. Those of random flows of up to 41 nodes are compared with a plain search.
-- That loops which share no edge come back with each edge in just one loop, and that a way back along a line adds at most one route, on random flows in four orders.
+- That loops which share no edge come back with each edge in just one loop, and that a way back adds at most one route to a line whose groups differ in size and share no edge, on random flows in four orders.
 - That the same input gives the same explanation, even where paths tie. The compiler also checks that `Flow.new` and `explain` use no clock, random numbers or anything else outside their arguments.
 - The order of the certain stretches, on random flows of that size, and the order of the gaps, on examples.
 - Which of the other `StretchError`s is given and what it names, and the wording of every failure.
 - That the work of `certain_stretches` is in proportion to the flow and the answer, and that `edges_along` and `must_travel` don't slow down in a large flow, on many shapes of flow, with loops and without.
 - That `must_travel_through` doesn't slow down in a large flow, or with the number of ways to make the trip.
-- That the work of `explain` is in proportion to the flow and the answer when it finds loops, and at busy hubs, on many shapes of each.
+- That the work of `explain` is in proportion to the flow and the answer when it finds loops, at busy hubs, and for consignments between two hubs, on many shapes of each, in four orders.
 
 The tests also compare small random flows with a model that tries every path, trip and round trip and every explanation, and test/large.stet runs flows of up to two million edges. test/orders.stet runs large ones as given, reversed, sorted by name and shuffled.
