@@ -3,15 +3,10 @@
 // it should.
 
 import random
-import tasks { Limits }
+import tasks
 import unravel { Edge, Explanation, Flow, Stretch }
-
-data Wrong { what: Text }
-
-// Each call should take a second or less, so this leaves room for a slow machine.
-const patience = Limits { cpu: :total(15s) }
-
-fn link(from: Str, to: Str, total: Int) -> Edge { Edge { from, to, total } }
+import ./common/checks { Wrong, check, explained, patience }
+import ./common/edges { link, turned_around }
 
 // One path, much longer than a stack is deep.
 fn chain(length: Int) -> List<Edge> {
@@ -107,8 +102,7 @@ fn deliveries(area: Str) -> Totals {
 }
 
 fn Totals.reversed(self) -> Totals {
-  edges = @edges.map(edge => link(edge.to, edge.from, edge.total))
-  Totals { edges, sources: @sinks, sinks: @sources }
+  Totals { edges: turned_around(@edges), sources: @sinks, sinks: @sources }
 }
 
 fn Totals.beside(self, other: Totals) -> Totals {
@@ -127,36 +121,16 @@ fn run(
 ) -> ignorable Explanation {
   started = Clock.monotonic()
   flow = Flow.new(edges, sources, sinks)
-  checked = Clock.monotonic()
-  explanation = tasks.isolated(patience, () => flow.explain()) catch report {
-    fail Wrong { what: "{name} wasn't explained: {report}" }
-  }
-
-  explained = Clock.monotonic()
-
-  var sums = List.filled(edges.size, 0)
-  routes = explanation.paths + explanation.loops
-  for route in routes {
-    for step in route.edges { sums[step] += route.weight }
-  }
-
-  if sums != edges.map(edge => edge.total) { fail Wrong { what: "{name} doesn't add up" } }
-  if routes.size > edges.size { fail Wrong { what: "{name} has too many routes" } }
-  if not explanation.paths.map(path => -path.weight).is_sorted() {
-    fail Wrong { what: "{name} has a path that's wider than the one before it" }
-  }
-
-  Console.print("{name}: {edges.size} edges checked in {checked - started}")
-  Console.print("  {routes.size} routes in {explained - checked}")
+  Console.print("{name}: {edges.size} edges checked in {Clock.monotonic() - started}")
+  explanation = explained(name, flow)
   run_stretches(name, flow)
   explanation
 }
 
 fn run_pairs() {
   Explanation { paths, loops } = run("pairs", pairs(100_000), sources: [], sinks: [])
-  if not paths.is_empty() or loops.size != 100_000 or loops.any(route => route.weight != 1) {
-    fail Wrong { what: "the pairs don't make one loop each" }
-  }
+  check(paths.is_empty() and loops.size == 100_000, "the pairs should make one loop each")
+  check(loops.all(route => route.weight == 1), "each pair's loop should carry 1")
 }
 
 // The first paths should be those of the busiest customers, in any order.
@@ -167,10 +141,9 @@ fn run_hubs(name: Str, totals: Totals, busiest: [Text]) {
     [copy totals.edges[path.edges[0]].from, copy totals.edges[path.edges[path.edges.size - 1]].to]
   })
 
-  if not loops.is_empty() { fail Wrong { what: "{name} has a loop" } }
-  if first.any(path => path.weight != 999_950) or not busiest.all(each => ends.has(each)) {
-    fail Wrong { what: "{name} doesn't begin with its busiest customers" }
-  }
+  check(loops.is_empty(), "{name} should have no loop")
+  check(first.all(path => path.weight == 999_950), "{name} should begin with its largest orders")
+  check(busiest.all(each => ends.has(each)), "{name} should begin with its busiest customers")
 }
 
 fn run_stretches(name: Str, flow: Flow) -> ignorable List<Stretch> {
@@ -183,17 +156,11 @@ fn run_stretches(name: Str, flow: Flow) -> ignorable List<Stretch> {
 
   var is_covered = List.filled(flow.edges.size, false)
   for stretch in stretches {
-    if flow.must_travel(stretch.edges) != stretch.amount {
-      fail Wrong { what: "{name} has two amounts for one stretch" }
-    }
-
+    check(flow.must_travel(stretch.edges) == stretch.amount, "a stretch should have one amount")
     for step in stretch.edges { is_covered[step] = true }
   }
 
-  if is_covered.has(false) {
-    fail Wrong { what: "{name} has an edge that's in no stretch" }
-  }
-
+  check(not is_covered.has(false), "each edge of {name} should be in a stretch")
   stretches
 }
 
@@ -204,10 +171,11 @@ fn run_way_back(length: Int) {
     List.filled_by(length, at => link("n{at}", "n{at + 1}", 10)) + [link("n{length}", "n0", 1)]
   flow = Flow.new(edges, ["n0"], ["n{length}"])
   all = List.filled_by(edges.size, at => at)
-  if flow.must_travel(all[..length]) != 10 { fail Wrong { what: "10 must go the long way" } }
-  if run_stretches("a way back", flow) != [Stretch { edges: all, amount: 1 }] {
-    fail Wrong { what: "the way back should make one loop, from edge 0" }
-  }
+  check(flow.must_travel(all[..length]) == 10, "10 must go the long way")
+  check(
+    run_stretches("a way back", flow) == [Stretch { edges: all, amount: 1 }],
+    "the way back should make one loop, from edge 0",
+  )
 }
 
 // From each page of a site, one visitor goes back home and two leave.
@@ -221,9 +189,10 @@ fn run_pages(count: Int) {
   expected = [Stretch { edges: [0], amount: 2 * count }]
     + List.filled_by(count, at => Stretch { edges: [3 * at + 1, 3 * at + 3], amount: 2 })
     + List.filled_by(count, at => Stretch { edges: [3 * at + 1, 3 * at + 2], amount: 1 })
-  if run_stretches("pages", Flow.new(edges, ["s"], ["t"])) != expected {
-    fail Wrong { what: "each page should have a way out and a way back" }
-  }
+  check(
+    run_stretches("pages", Flow.new(edges, ["s"], ["t"])) == expected,
+    "each page should have a way out and a way back",
+  )
 }
 
 // A long way, where each step has a road that carries nothing and a railway that carries 5.
@@ -234,7 +203,7 @@ fn run_by_names(length: Int) {
   started = Clock.monotonic()
   amount = tasks.isolated(patience, () => flow.must_travel_through(names))
   Console.print("{names.size} names answered in {Clock.monotonic() - started}")
-  if amount != 5 { fail Wrong { what: "5 must go through all the names" } }
+  check(amount == 5, "5 must go through all the names")
 }
 
 fn main() {

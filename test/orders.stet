@@ -3,54 +3,9 @@
 // far more time or memory than it should.
 
 import random
-import tasks { Limits }
 import unravel { Edge, Explanation, Flow, Route }
-
-data Wrong { what: Text }
-
-// Each call should take a few seconds at most, so this leaves room for a slow machine.
-const patience = Limits { cpu: :total(15s), memory: 1_000_000_000 }
-
-fn link(from: Str, to: Str, total: Int) -> Edge { Edge { from, to, total } }
-
-type Order = given | reversed | by_name | shuffled
-
-fn in_order(take edges: List<Edge>, order: Order) -> List<Edge> {
-  var ordered = edges, rng = random.new(1)
-  match order {
-    :given => {}
-    :reversed => ordered.reverse()
-    :by_name => ordered.sort_by(edge => edge.from[..])
-    :shuffled => rng.shuffle(edit ordered)
-  }
-
-  ordered
-}
-
-fn explained(name: Str, order: Order, flow: Flow) -> Explanation {
-  started = Clock.monotonic()
-  explanation = tasks.isolated(patience, () => flow.explain()) catch report {
-    fail Wrong { what: "{name}, {order.name}, wasn't explained: {report}" }
-  }
-
-  took = Clock.monotonic() - started
-  routes = explanation.paths + explanation.loops
-  Console.print("{name}, {order.name}: {routes.size} routes of {length(routes)} edges in {took}")
-
-  var sums = List.filled(flow.edges.size, 0)
-  for route in routes {
-    for step in route.edges { sums[step] += route.weight }
-  }
-
-  check(sums == flow.edges.map(edge => edge.total), "the routes should add up to the totals")
-  explanation
-}
-
-fn check(holds: Bool, what: Str) {
-  if not holds { fail Wrong { what } }
-}
-
-fn length(routes: [Route]) -> Int { routes.sum(route => route.edges.size) }
+import ./common/checks { check, explained, length }
+import ./common/edges { Order, in_order, link }
 
 fn weight(routes: [Route]) -> Int { routes.sum(route => route.weight) }
 
@@ -66,7 +21,7 @@ fn run_visits(name: Str, visitors: [Int], order: Order) {
   for at, total in visitors { edges.push(link("p{at + 1}", "home", total)) }
 
   flow = Flow.new(in_order(edges, order), [], [])
-  loops = explained("{visitors.size} {name} visits", order, flow).loops
+  loops = explained("{visitors.size} {name} visits, {order.name}", flow).loops
   check(loops.size <= 2 * visitors.size, "there should be at most two loops for each page")
   check(
     length(loops) <= 10 * visitors.size,
@@ -84,7 +39,8 @@ fn run_two_way(order: Order) {
     edges.extend([link("{here}", "{there}", total), link("{there}", "{here}", total)])
   }
 
-  loops = explained("two-way traffic", order, Flow.new(in_order(edges, order), [], [])).loops
+  flow = Flow.new(in_order(edges, order), [], [])
+  loops = explained("two-way traffic, {order.name}", flow).loops
   check(loops.size <= 360_000, "there should be at most 360,000 loops")
   check(length(loops) <= 3_000_000, "the loops should have at most 3 million edges")
 }
@@ -97,7 +53,8 @@ fn explained_line(back: Int, order: Order) -> Explanation {
   }
 
   if back > 0 { edges.push(link("n1000", "n0", back)) }
-  explained("a line with {back} back", order, Flow.new(in_order(edges, order), ["n0"], ["n1000"]))
+  flow = Flow.new(in_order(edges, order), ["n0"], ["n1000"])
+  explained("a line with {back} back, {order.name}", flow)
 }
 
 fn run_lines(order: Order) {
@@ -128,7 +85,7 @@ fn run_consignments(count: Int, order: Order) {
   }
 
   flow = Flow.new(in_order(edges, order), suppliers, customers)
-  Explanation { paths, loops } = explained("{count} consignments", order, flow)
+  Explanation { paths, loops } = explained("{count} consignments, {order.name}", flow)
   check(loops.is_empty() and paths.size <= count * 6 / 5, "there should be about a path for each")
   if count == 200_000 {
     nodes = flow.nodes_along(paths[0].edges)

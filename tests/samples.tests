@@ -22,21 +22,6 @@ pub fn parcel_flow(text: Str = parcels) -> Flow {
   Flow.new(edges_of(text), ["port", "airport"], ["north", "south"])
 }
 
-// How a caller might list the edges.
-pub type Order = given | reversed | by_name | shuffled
-
-pub fn in_order(take edges: List<Edge>, order: Order) -> List<Edge> {
-  var ordered = edges, rng = random.new(1)
-  match order {
-    :given => {}
-    :reversed => ordered.reverse()
-    :by_name => ordered.sort_by(edge => edge.from[..])
-    :shuffled => rng.shuffle(edit ordered)
-  }
-
-  ordered
-}
-
 pub data Shape { nodes: Int, paths: Int, loops: Int, max_weight: Int }
 
 // Adds up random routes, so the totals balance. Paths only go up in their nodes' numbers, so

@@ -3,7 +3,7 @@
 
 import random
 import unravel { Edge, Explanation, Flow, Route }
-import ./samples { Order, in_order }
+import /test/common/edges { Order, in_order }
 
 // A loop through a few of that many nodes, along edges of its own.
 fn random_loop(edit rng: random.Rng, nodes: Int, total: Int) -> List<Edge> {

@@ -4,11 +4,9 @@
 import random
 import tasks { Limits }
 import unravel { Edge, Flow }
-import ./samples { Order, in_order }
+import /test/common/edges { Order, in_order, link, turned_around }
 
 const quickly = Limits { cpu: :total(100ms) }
-
-fn link(from: Str, to: Str, total: Int) -> Edge { Edge { from, to, total } }
 
 test "every customer of a busy hub can be looked up by name" {
   customers = List.filled_by(20_000, at => "c{at}")
@@ -261,8 +259,6 @@ fn spokes_for(amounts: [Int], spokes: Spokes, side: Str) -> List<Edge> {
   edges
 }
 
-fn reversed(edges: [Edge]) -> List<Edge> { edges.map(edge => link(edge.to, edge.from, edge.total)) }
-
 // A hub whose suppliers all send about the same. Each customer gets up to `most`.
 fn busy_hub(
   inward: Spokes,
@@ -275,7 +271,7 @@ fn busy_hub(
   orders = List.filled_by(customers, _ => 1 + rng.below(most))
   whole = orders.sum()
   supplies = List.filled_by(suppliers, at => (whole + at) / suppliers)
-  reversed(spokes_for(supplies, inward, "supplier")) + spokes_for(orders, outward, "customer")
+  turned_around(spokes_for(supplies, inward, "supplier")) + spokes_for(orders, outward, "customer")
 }
 
 // Routes start at the nodes that no edge enters, and end at those that none leaves.
