@@ -1,7 +1,7 @@
 import random
 import unravel { Edge, Explanation, Flow, Route }
 import ./model
-import ./samples { Shape, edges_of, flow_of, parcel_flow, random_flow }
+import ./samples { Shape, edges_of, flow_of, listed, parcel_flow, random_flow }
 
 fn written(flow: Flow, routes: [Route]) -> List<Text> {
   routes.map(route => "{flow.nodes_along(route.edges).join("")}={route.weight}")
@@ -34,8 +34,7 @@ test "the README's flow has the README's paths" {
 test "a visitor who may have gone back makes one path and one loop" {
   flow = Flow.new(edges_of("ad>home=1 home>item=4 item>home=3 item>paid=1"), ["ad"], ["paid"])
   expect routes_of(flow) == "adhomeitempaid=1 homeitemhome=3"
-  expect flow.certain_stretches().map(each => "{each.amount} {each.edges}")
-    == ["3 [1, 2]", "1 [0, 1]", "1 [1, 3]"]
+  expect listed(flow) == "3 [1, 2], 1 [0, 1], 1 [1, 3]"
 }
 
 test "the widest path needn't begin with the heaviest edge" {

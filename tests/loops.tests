@@ -2,7 +2,7 @@
 
 import unravel { Flow }
 import ./model
-import ./samples { edges_of, flow_of, parcel_flow, parcels, small_flow_with_loops }
+import ./samples { edges_of, flow_of, listed, named, parcel_flow, parcels, small_flow_with_loops }
 
 // One visitor in a thousand goes back a page.
 fn shop() -> Flow {
@@ -27,7 +27,7 @@ test "one visitor who goes back leaves most of the answer standing" {
 
 fn must_travel(edges: Str, nodes: Str) -> Int {
   flow = flow_of(edges)
-  flow.must_travel(flow.edges_along(nodes.char_list().map(letter => "{letter}")))
+  flow.must_travel(flow.edges_along(named(nodes)))
 }
 
 test must_travel {
@@ -67,10 +67,6 @@ test "the other refusals, and an edge that carries nothing, come before a repeat
 
   flow = parcel_flow("{parcels} north>hub=0")
   expect flow.must_travel([0, 3]) == 30 and flow.must_travel([2, 4, 2]) == 0
-}
-
-fn listed(flow: Flow) -> Text {
-  flow.certain_stretches().map(each => "{each.amount} {each.edges}").join(", ")
 }
 
 test "the visitor who goes back is a stretch of their own" {
@@ -121,10 +117,6 @@ test "what must travel a stretch is the fewest passes that any explanation makes
 
 test "the list has just the longest stretches that every explanation passes" (seed: u64) {
   flow = small_flow_with_loops(seed)
-  always = model.least_passes(flow.edges).filter((_, least) => least > 0)
-  longest = always.filter((steps, _) => {
-    not always.any((other, _) => other != steps and model.contains(other, steps))
-  })
-
+  longest = model.longest_certain(model.least_passes(flow.edges))
   expect flow.certain_stretches() == model.as_listed(flow.edges, longest)
 }

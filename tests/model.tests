@@ -242,6 +242,14 @@ fn least_passes_along(
   least
 }
 
+// Of the walks that every explanation sends something along, those that aren't part of another.
+pub fn longest_certain(least: Map<List<Int>, Int>) -> Map<List<Int>, Int> {
+  always = least.filter((_, amount) => amount > 0)
+  always.filter(
+    (steps, _) => not always.any((other, _) => other != steps and contains(other, steps))
+  )
+}
+
 // The stretches in order, without any loop that has already come up from another start.
 pub fn as_listed(edges: [Edge], amounts: Map<List<Int>, Int>) -> List<Stretch> {
   var listed = List<Stretch>()

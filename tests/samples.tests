@@ -1,4 +1,4 @@
-// Ways to make edges and flows for the other tests.
+// Ways to make edges and flows for the other tests, and to write their answers.
 
 import random
 import unravel { Edge, Flow }
@@ -20,6 +20,14 @@ pub const parcels = "port>hub=70 airport>hub=30 hub>north=40 hub>south=60"
 
 pub fn parcel_flow(text: Str = parcels) -> Flow {
   Flow.new(edges_of(text), ["port", "airport"], ["north", "south"])
+}
+
+// Each letter is a node.
+pub fn named(nodes: Str) -> List<Text> { nodes.char_list().map(letter => "{letter}") }
+
+// Writes the certain stretches as their amounts and edges, as in "3 [1, 2], 1 [0, 1]".
+pub fn listed(flow: Flow) -> Text {
+  flow.certain_stretches().map(each => "{each.amount} {each.edges}").join(", ")
 }
 
 pub data Shape { nodes: Int, paths: Int, loops: Int, max_weight: Int }

@@ -1,13 +1,10 @@
 import random
 import unravel { Flow }
 import ./model
-import ./samples { Shape, edges_of, flow_of, parcel_flow, random_flow, random_ring }
+import ./samples { Shape, edges_of, flow_of, listed, named, parcel_flow, random_flow, random_ring }
 
 // Two streams meet at m, and part again.
 const crossing = "s>a=7 s>b=3 a>m=7 b>m=3 m>c=4 m>d=6 c>t=4 d>t=6 b>c=0"
-
-// Each letter is a node.
-fn named(nodes: Str) -> List<Text> { nodes.char_list().map(letter => "{letter}") }
 
 fn through_crossing(nodes: Str) -> Int {
   flow = flow_of(crossing)
@@ -92,32 +89,23 @@ test "what must travel a stretch is the least that any explanation sends along i
   for steps, least in model.least_sent(flow.edges) { expect flow.must_travel(steps) == least }
 }
 
-fn certain(edges: Str) -> Text {
-  flow = flow_of(edges)
-  flow.certain_stretches()
-    .map(each => "{flow.nodes_along(each.edges).join("")}={each.amount}")
-    .join(" ")
-}
+fn certain(edges: Str) -> Text { listed(flow_of(edges)) }
 
 test certain {
   ""                        => ""
   "s>t=0"                   => ""
-  "s>a=4 a>b=4 b>t=4"       => "sabt=4"
-  crossing                  => "samdt=3 sbm=3 samct=1"
-  "s>m=1 s>m=1 m>t=1 m>t=1" => "sm=1 sm=1 mt=1 mt=1"
+  "s>a=4 a>b=4 b>t=4"       => "4 [0, 1, 2]"
+  crossing                  => "3 [0, 2, 5, 7], 3 [1, 3], 1 [0, 2, 4, 6]"
+  "s>m=1 s>m=1 m>t=1 m>t=1" => "1 [0], 1 [1], 1 [2], 1 [3]"
 }
 
 test "a loop at a sink takes nothing from the way there" {
-  expect certain("s>t=5 t>t=1") == "st=5 tt=1"
+  expect certain("s>t=5 t>t=1") == "5 [0], 1 [1]"
 }
 
 test "the certain stretches are just the longest that every explanation contains" (seed: u64) {
   flow = small_flow(seed)
-  always = model.least_sent(flow.edges).filter((_, least) => least > 0)
-  longest = always.filter((steps, _) => {
-    not always.any((other, _) => other != steps and model.contains(other, steps))
-  })
-
+  longest = model.longest_certain(model.least_sent(flow.edges))
   stretches = flow.certain_stretches()
   expect stretches.size == longest.size
   expect Map.of(stretches, each => (copy each.edges, each.amount)) == longest
