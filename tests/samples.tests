@@ -22,6 +22,24 @@ pub fn parcel_flow(text: Str = parcels) -> Flow {
   Flow.new(edges_of(text), ["port", "airport"], ["north", "south"])
 }
 
+// Two streams meet at m, and part again.
+pub const crossing = "s>a=7 s>b=3 a>m=7 b>m=3 m>c=4 m>d=6 c>t=4 d>t=6 b>c=0"
+
+// One visitor in a thousand goes back a page.
+pub fn shop() -> Flow {
+  edges = edges_of(
+    "ad>home=701 home>item=701 item>cart=700 cart>paid=700 search>item=200 item>left=200 "
+      + "search>home=100 home>left=101 item>home=1"
+  )
+  Flow.new(edges, ["ad", "search"], ["paid", "left"])
+}
+
+pub const going_back = "s>a=1 a>b=4 b>a=3 b>t=1"
+pub const reloading = "s>a=5 a>a=2 a>t=5"
+pub const roundabout = "a>b=4 b>c=4 c>a=4 s>b=1 b>t=1"
+
+pub fn shuttles() -> Flow { Flow.new(edges_of("a>b=3 a>b=2 b>a=5"), [], []) }
+
 // Each letter is a node.
 pub fn named(nodes: Str) -> List<Text> { nodes.char_list().map(letter => "{letter}") }
 
@@ -62,6 +80,17 @@ pub fn random_flow(edit rng: random.Rng, shape: Shape) -> Flow {
   travel(edit edges, edit rng, [rng.below(shape.nodes), rng.below(shape.nodes)], 0)
   rng.shuffle(edit edges)
   Flow.new(edges, sources.map(node => "{node}"), sinks.map(node => "{node}"))
+}
+
+// The model tries every explanation, so there can't be many.
+pub fn small_flow(seed: u64) -> Flow {
+  var rng = random.new(seed)
+  random_flow(edit rng, Shape {
+    nodes: 2 + rng.below(6),
+    paths: rng.below(5),
+    loops: 0,
+    max_weight: 3,
+  })
 }
 
 // The model tries every order in which the traffic could pass, so there can't be much of it.
