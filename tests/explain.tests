@@ -1,40 +1,21 @@
+// The paths that `explain` gives, and what holds of any explanation. loops.tests has its loops.
+
 import random
 import unravel { Edge, Explanation, Flow, Route }
 import ./model
-import ./samples { Shape, edges_of, flow_of, listed, parcel_flow, random_flow }
-
-fn written(flow: Flow, routes: [Route]) -> List<Text> {
-  routes.map(route => "{flow.nodes_along(route.edges).join("")}={route.weight}")
-}
-
-// Writes the paths and then the loops, as in "sat=5 aba=2". Paths that tie may come in any order,
-// so they're written alphabetically.
-fn routes_of(flow: Flow) -> Text {
-  Explanation { paths, loops } = flow.explain()
-  ties = paths.chunks_by(path => path.weight)
-  (ties.flat_map(tied => written(flow, tied).sorted()) + written(flow, loops)).join(" ")
-}
+import ./samples { Shape, edges_of, flow_of, larger_flow, parcel_flow, random_flow, routes_of }
 
 fn explained(edges: Str) -> Text { routes_of(flow_of(edges)) }
 
 test explained {
-  ""                        => ""
-  "s>t=0"                   => ""
-  "s>t=7"                   => "st=7"
-  "a>a=3"                   => "aa=3"
-  "s>t=5 t>s=2"             => "st=3 sts=2"
-  "s>a=2 a>b=5 b>a=3 b>t=2" => "sabt=2 aba=3"
+  ""      => ""
+  "s>t=0" => ""
+  "s>t=7" => "st=7"
   "s>a=7 s>b=3 a>m=7 b>m=3 m>c=4 m>d=6 c>t=4 d>t=6" => "samdt=6 sbmct=3 samct=1"
 }
 
 test "the README's flow has the README's paths" {
   expect routes_of(parcel_flow()) == "porthubsouth=60 airporthubnorth=30 porthubnorth=10"
-}
-
-test "a visitor who may have gone back makes one path and one loop" {
-  flow = Flow.new(edges_of("ad>home=1 home>item=4 item>home=3 item>paid=1"), ["ad"], ["paid"])
-  expect routes_of(flow) == "adhomeitempaid=1 homeitemhome=3"
-  expect listed(flow) == "3 [1, 2], 1 [0, 1], 1 [1, 3]"
 }
 
 test "the widest path needn't begin with the heaviest edge" {
@@ -122,25 +103,11 @@ test "a few real routes add up to the totals, and each path is the widest left" 
   expect left.all(edge => edge.total == 0)
 }
 
-test "a plain search finds the same loops, and paths just as wide, in larger flows too" (
-  seed: u64,
-) {
-  var rng = random.new(seed)
-  flow = random_flow(edit rng, Shape {
-    nodes: 2 + rng.below([6, 40][rng.below(2)]),
-    paths: rng.below(30),
-    loops: rng.below(8),
-    max_weight: [1, 4, 1_000_000_000_000][rng.below(3)],
-  })
-
+test "a plain search finds paths just as wide, in larger flows too" (seed: u64) {
+  flow = larger_flow(seed)
   Explanation { paths, loops } = flow.explain()
   var left = copy flow.edges
-  for route in loops {
-    expect model.first_loop(left) == route
-    left = model.without(left, route)
-  }
-
-  expect model.first_loop(left) is none
+  for route in loops { left = model.without(left, route) }
 
   for path in paths {
     expect nodes_of(left, path).size == path.edges.size + 1

@@ -1,7 +1,7 @@
 // Ways to make edges and flows for the other tests, and to write their answers.
 
 import random
-import unravel { Edge, Flow }
+import unravel { Edge, Explanation, Flow, Route }
 
 // Reads edges that are written as in "s>a=5 a>t=5".
 pub fn edges_of(text: Str) -> List<Edge> {
@@ -43,6 +43,18 @@ pub fn shuttles() -> Flow { Flow.new(edges_of("a>b=3 a>b=2 b>a=5"), [], []) }
 // Each letter is a node.
 pub fn named(nodes: Str) -> List<Text> { nodes.char_list().map(letter => "{letter}") }
 
+fn written(flow: Flow, routes: [Route]) -> List<Text> {
+  routes.map(route => "{flow.nodes_along(route.edges).join("")}={route.weight}")
+}
+
+// Writes the paths and then the loops, as in "sat=5 aba=2". Paths that tie may come in any order,
+// so they're written alphabetically.
+pub fn routes_of(flow: Flow) -> Text {
+  Explanation { paths, loops } = flow.explain()
+  ties = paths.chunks_by(path => path.weight)
+  (ties.flat_map(tied => written(flow, tied).sorted()) + written(flow, loops)).join(" ")
+}
+
 // Writes the certain stretches as their amounts and edges, as in "3 [1, 2], 1 [0, 1]".
 pub fn listed(flow: Flow) -> Text {
   flow.certain_stretches().map(each => "{each.amount} {each.edges}").join(", ")
@@ -80,6 +92,17 @@ pub fn random_flow(edit rng: random.Rng, shape: Shape) -> Flow {
   travel(edit edges, edit rng, [rng.below(shape.nodes), rng.below(shape.nodes)], 0)
   rng.shuffle(edit edges)
   Flow.new(edges, sources.map(node => "{node}"), sinks.map(node => "{node}"))
+}
+
+// Too large for the model to try every explanation, but not for its plain searches.
+pub fn larger_flow(seed: u64) -> Flow {
+  var rng = random.new(seed)
+  random_flow(edit rng, Shape {
+    nodes: 2 + rng.below([6, 40][rng.below(2)]),
+    paths: rng.below(30),
+    loops: rng.below(8),
+    max_weight: [1, 4, 1_000_000_000_000][rng.below(3)],
+  })
 }
 
 // The model tries every explanation, so there can't be many.

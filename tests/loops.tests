@@ -1,9 +1,34 @@
-// Totals that are made from known routes should come back as about that many, and about as short,
-// however the edges are listed.
+// Which loops `explain` gives. Totals that are made from known routes should come back as about
+// that many, and about as short, however the edges are listed.
 
 import random
 import unravel { Edge, Explanation, Flow, Route }
 import /test/common/edges { Order, in_order }
+import ./model
+import ./samples { edges_of, flow_of, larger_flow, listed, routes_of }
+
+test "a loop may be one edge, a way back from the sink, or in the middle of a path" {
+  expect routes_of(flow_of("a>a=3")) == "aa=3"
+  expect routes_of(flow_of("s>t=5 t>s=2")) == "st=3 sts=2"
+  expect routes_of(flow_of("s>a=2 a>b=5 b>a=3 b>t=2")) == "sabt=2 aba=3"
+}
+
+test "a visitor who may have gone back makes one path and one loop" {
+  flow = Flow.new(edges_of("ad>home=1 home>item=4 item>home=3 item>paid=1"), ["ad"], ["paid"])
+  expect routes_of(flow) == "adhomeitempaid=1 homeitemhome=3"
+  expect listed(flow) == "3 [1, 2], 1 [0, 1], 1 [1, 3]"
+}
+
+test "a plain search finds the same loops, and no more" (seed: u64) {
+  flow = larger_flow(seed)
+  var left = copy flow.edges
+  for route in flow.explain().loops {
+    expect model.first_loop(left) == route
+    left = model.without(left, route)
+  }
+
+  expect model.first_loop(left) is none
+}
 
 // A loop through a few of that many nodes, along edges of its own.
 fn random_loop(edit rng: random.Rng, nodes: Int, total: Int) -> List<Edge> {
