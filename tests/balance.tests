@@ -58,6 +58,8 @@ test "gaps are listed once each, as the edges first name their nodes" {
 
 test "names are compared exactly" {
   expect imbalances("s>a=1 A>t=1").map(each => each.node) == ["a", "A"]
+  expect imbalances("s>caf\u{e9}=1 cafe\u{301}>t=1").map(each => (each.node, each.gap))
+    == [("caf\u{e9}", 1), ("cafe\u{301}", -1)]
 }
 
 test "a source or a sink may be listed twice, be on no edge, or be left out" {
@@ -77,6 +79,11 @@ test "a refusal says what's wrong" {
   expect message("a>s=3", [])
     == `the totals don't balance at 2 nodes: `
       + `node "a" receives 0 and sends 3, a gap of -3; source "s" receives 3 and sends 0, a gap of 3`
+}
+
+test "a sink that sends more than it receives is named as a sink" {
+  expect message("s>t=2 t>u=5", ["t", "u"])
+    == `the totals don't balance: sink "t" receives 2 and sends 5, a gap of -3`
 }
 
 test "a refusal begins with how many nodes don't balance, unless it's just one" {

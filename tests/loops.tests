@@ -19,6 +19,34 @@ test "a visitor who may have gone back makes one path and one loop" {
   expect listed(flow) == "3 [1, 2], 1 [0, 1], 1 [1, 3]"
 }
 
+test "returns make a loop, unless they end under a name of their own" {
+  one = Flow.new(edges_of("warehouse>shop=10 shop>warehouse=3"), ["warehouse"], ["shop"])
+  expect routes_of(one) == "warehouseshop=7 warehouseshopwarehouse=3"
+  expect one.explain().loops.size == 1
+  expect one.must_travel_through(["shop", "warehouse", "shop"]) == 3
+
+  two = Flow.new(edges_of("warehouse>shop=10 shop>returns=3"), ["warehouse"], ["shop", "returns"])
+  expect routes_of(two) == "warehouseshop=7 warehouseshopreturns=3"
+  expect two.explain().loops.is_empty()
+}
+
+test "loops are found where the edge with most left leads to none" {
+  flow = flow_of("s>a=9 a>t=9 a>b=5 a>c=4 b>a=3 b>c=2 c>a=6")
+  Explanation { paths, loops } = flow.explain()
+  expect paths == [Route { edges: [0, 1], weight: 9 }]
+  expect loops.map(route => (route.weight, route.edges.sorted())).sorted()
+    == [(2, [2, 5, 6]), (3, [2, 4]), (4, [3, 6])]
+  expect listed(flow) == "9 [0], 9 [1], 4 [3, 6], 3 [2, 4], 2 [2, 5, 6]"
+}
+
+test "loops at one node may each carry the largest Int" {
+  most = Int.max_value()
+  flow = Flow.new(edges_of("a>b={most} b>a={most} b>b={most}"), [], [])
+  Explanation { paths, loops } = flow.explain()
+  expect paths.is_empty() and loops.map(route => route.weight) == [most, most]
+  expect flow.must_travel_through(["a", "b", "a"]) == 0
+}
+
 test "a plain search finds the same loops, and no more" (seed: u64) {
   flow = larger_flow(seed)
   var left = copy flow.edges

@@ -44,6 +44,13 @@ test with_empty_edges {
   "north hub moon"      => `no edge leads from "hub" to "moon"`
 }
 
+test "a parallel edge that carries nothing stops `edges_along`, and not this" {
+  flow = flow_of("s>a=4 s>a=0 a>t=4")
+  expect answer(flow, "s a t") == "4"
+  expect answer(flow, "s a moon") == `no edge leads from "a" to "moon"`
+  expect flow.edges_along(["s", "a", each("t", "moon")]) fails :several_edges_between("s", "a")
+}
+
 test "all the edges of a step in the middle count" {
   expect answer(flow_of("s>a=50 a>b=10 a>b=15 a>b=25 b>t=50"), "s a b t") == "50"
 }

@@ -2,7 +2,8 @@
 
 import sim
 import tasks
-import unravel { Flow }
+import unravel { Flow, Route }
+import /test/common/edges { link }
 import ./samples { flow_of, parcel_flow, parcels }
 
 // It's none if the call panics. A test that calls this has to allow panics.
@@ -19,6 +20,13 @@ test "edges that join give the nodes that they pass, and no edges give no names"
 
 test "an edge that carries nothing still joins" {
   expect parcel_flow("{parcels} north>hub=0").nodes_along([2, 4]) == ["hub", "north", "hub"]
+}
+
+test "a name may be empty, or have spaces" {
+  flow = Flow.new([link("", "a b", 2), link("a b", " ", 2)], [""], [" "])
+  expect flow.explain().paths == [Route { edges: [0, 1], weight: 2 }]
+  expect flow.nodes_along([0, 1]) == ["", "a b", " "]
+  expect flow.must_travel_through(["", "a b", " "]) == 2
 }
 
 test "edges that don't join panic, as an unknown index does" {
