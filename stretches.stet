@@ -78,7 +78,7 @@ pub fn Flow.must_travel(self, steps: [Int]) -> Int fails StretchError {
   proof repeats_need_a_loop(self, steps)
 
   // It takes a loop to come back to an edge, if they all carry flow.
-  if @first_loop is not none and steps.all(step => @edges[step].total > 0) {
+  if @ranks is none and steps.all(step => @edges[step].total > 0) {
     if first_repeat(steps) is some(edge) { fail StretchError.repeated_edge(edge) }
   }
 

@@ -43,22 +43,21 @@ pub type Flow {
   pub readonly sources: List<Text>,
   pub readonly sinks: List<Text>,
   internal readonly network: Network,
-  // The edges of one of the flow's loops, if it has any. Without one, `must_travel` has less to
-  // check, and `explain` needn't look for loops again.
-  first_loop: List<Int>?,
-  // If it has none, an order of its nodes that shows so.
-  ranks: List<Int>,
+  // It's none if the flow has a loop. Otherwise each node has a rank, and all the flow leads from
+  // higher ranks to lower. The ranks also decide which of equally wide paths `explain` takes, and
+  // so how quick it is between two hubs (see core/widest.stet).
+  ranks: List<Int>?,
 }
   claim @network.describes(@edges, @sources, @sinks)
   claim is_flow(@edges, @sources, @sinks)
   claim every node in @network.nodes {
     is_balanced(node) and node.inflow >= 0 and node.outflow >= 0
   }
-  claim if @first_loop is some(steps) {
-    @circulates(steps)
+  claim if @ranks is some(ranks) {
+    ranks.size == @network.nodes.size
+      and is_ranked(@network.links, @edges.map(edge => edge.total), ranks)
   } else {
-    @ranks.size == @network.nodes.size
-      and is_ranked(@network.links, @edges.map(edge => edge.total), @ranks)
+    @has_loop()
   }
 
 // Checks that the totals balance. Routes may start only at `sources` and end only at `sinks`, and
@@ -104,7 +103,8 @@ pub fn Flow.new(edges: [Edge], sources: [Text], sinks: [Text]) -> Flow fails Flo
     }
   }
 
-  Flow { edges, sources, sinks, network: numbered, first_loop, ranks: search.ranks }
+  ranks: List<Int>? = if first_loop is none { search.ranks } else { none }
+  Flow { edges, sources, sinks, network: numbered, ranks }
 }
 
 // Takes out loops until there are none, and then the widest path that's left until nothing is. So
@@ -121,7 +121,7 @@ pub fn Flow.explain(self) -> Explanation uses nothing {
   claim every at in 1..result.paths.size { result.paths[at - 1].weight >= result.paths[at].weight }
 
   var books = Ledger.new(self)
-  ranks = if @first_loop is none { copy @ranks } else { peel_loops(edit books, @network) }
+  ranks = @ranks else peel_loops(edit books, @network)
   spec without_loops = books
   peel_paths(edit books, ranks)
   proof all_loops_are_out(self, without_loops.left, ranks, books.paths, books.loops)

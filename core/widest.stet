@@ -37,6 +37,8 @@ pub type WidestSearch {
   // Which nodes are on the start's side of a line that no open arc crosses to the finish's side.
   cut: ProofOnly<List<Bool>>,
   // Whatever is left leads from nodes of higher rank to lower, which shows that there's no loop.
+  // They also order equally wide arcs. So other ranks could change which of equally wide paths is
+  // taken, and with them how quick two hubs are.
   pub readonly ranks: List<Int>,
 }
 

@@ -48,27 +48,27 @@ proof fn meets_no_node_twice(flow: Flow, totals: [Int], steps: [Int]) {
 
 // The search that Flow.new ran missed no loop, and made none up.
 proof fn loop_is_known(flow: Flow) {
-  claim flow.has_loop() == (flow.first_loop is not none)
+  claim flow.has_loop() == (flow.ranks is none)
 
-  if flow.first_loop is none {
+  if flow.ranks is some(ranks) {
     prove every steps: List<Int> {
       if flow.circulates(steps) { false }
     } by {
-      only_descends(flow.network.links, flow.edges.map(edge => edge.total), flow.ranks, steps)
+      only_descends(flow.network.links, flow.edges.map(edge => edge.total), ranks, steps)
     }
   }
 }
 
 // With no loop, a walk along edges that carry flow never comes back to a node.
 proof fn repeats_need_a_loop(flow: Flow, steps: [Int]) {
-  claim if flow.first_loop is none and flow.carries_flow(steps) {
+  claim if flow.ranks is not none and flow.carries_flow(steps) {
     flow.is_stretch(steps)
       and never_returns(flow.network.links, steps)
       and steps.size <= flow.edges.size
   }
 
-  if flow.first_loop is none and flow.carries_flow(steps) {
-    only_descends(flow.network.links, flow.edges.map(edge => edge.total), flow.ranks, steps)
+  if flow.ranks is some(ranks) and flow.carries_flow(steps) {
+    only_descends(flow.network.links, flow.edges.map(edge => edge.total), ranks, steps)
   }
 }
 
