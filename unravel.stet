@@ -3,7 +3,7 @@
 
 pub module
 
-part meaning, strands, stretches
+part meaning, listing, stretches
 part proofs/exact, proofs/explain, proofs/longest, proofs/no_loops, proofs/passes, proofs/pooling
 part proofs/rerouting, proofs/splicing, proofs/strands, proofs/stretches, proofs/through
 part proofs/totals, proofs/turns
