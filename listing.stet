@@ -81,59 +81,97 @@ fn Flow.trace_strand(
   }
 }
 
-// Slides a window along the path. For each last edge, it reaches as far back as is still certain,
-// and has no edge twice.
-fn Flow.add_longest_within(self, path: [Int], widest: [Widest], edit amounts: Map<List<Int>, Int>) {
-  proved require @is_walk(path), every step in path { @edges[step].total > 0 }
-  proved require @are_longest(amounts), are_widest(widest, @network, @edges.size)
+// The part of a line that's being looked at, `line[start..end]`, and how much must travel it.
+data Window { start: Int, end: Int, staying: i128 }
+
+// Adds each stretch of the line that belongs in the list. The line may go round a loop, and so have
+// an edge twice.
+fn Flow.add_longest_within(self, line: [Int], widest: [Widest], edit amounts: Map<List<Int>, Int>) {
+  proved require @carries_flow(line), @are_longest(amounts), @has_strands(widest)
   claim never panics
   claim terminates
-  claim @are_longest(amounts), @has_longest_within(path, amounts)
+  claim @are_longest(amounts), @has_longest_within(line, amounts)
   claim every steps, _ in old amounts { amounts.has(steps) }
 
-  links = @network.links
-  var first = 0, best = 0, staying = i128(links[path[0]].total)
-  for last, edge in path {
-    invariant 0 <= first < max(last, 1), staying == @excess(path[first..max(last, 1)])
-    invariant @has_excess(path[first..max(last, 1)]), 0 <= best <= last
+  var window = Window { start: 0, end: 1, staying: @network.links[line[0]].total }
+  var beaten_before = 0
+  for last in 0..line.size {
+    invariant @is_window_on(line, window), window.end == max(last, 1)
+    invariant @are_beaten(line, window, beaten_before)
     invariant @are_longest(amounts), every steps, _ in old amounts { amounts.has(steps) }
-    invariant every end in 1..=last { @has_longest_ending(path, end, amounts) }
+    invariant every end in 1..=last { @has_longest_ending(line, end, amounts) }
 
-    // The window reaches as far back as it can.
-    invariant first == 0 or not @has_excess(path[first - 1..last])
+    if last > 0 { window = @slide(line, window) }
 
-    proof is_within_traffic(self, edge)
-    proof window_cant_reach_back(self, path, first, last)
-    if last > 0 { staying -= @network.bypassing(edge) }
-    while staying <= 0 or (first < last and path[first] == edge) {
-      invariant 0 <= first <= last, staying == @excess(path[first..=last])
-      decreases last - first
-
-      proof window_has_excess(self, path, first, last)
-      proof is_within_traffic(self, path[first])
-      proof excess_without_first(self, path[first..=last])
-      proof excess_of_part(self, path[first + 1..=last], 0, 1)
-      staying += @network.merging(path[first])
-      first += 1
+    steps = line[window.start..window.end]
+    proof only_the_window_is_longest(self, line, window.start, window.end)
+    proof closes_by_number(self, steps)
+    proof excess_of_part(self, steps, 0, 1)
+    is_loop = @network.links[line[last]].to == @network.links[steps[0]].from
+    is_listed = if is_loop {
+      @is_at_best_start(line, window, edit beaten_before)
+    } else {
+      not @can_grow(steps, window.staying, widest)
     }
 
-    window = path[first..=last]
-    proof window_has_excess(self, path, first, last)
-    proof only_the_window_is_longest(self, path, first, last + 1)
-    proof best_start_is_busiest(self, window)
-    proof closes_by_number(self, window)
-    proof excess_of_part(self, window, 0, 1)
-    if links[edge].to != links[path[first]].from {
-      if not @can_grow(window, staying, widest) { amounts[window] = Int(staying) }
-    } else if best <= first or not @is_better_start(path[best], path[first]) {
-      // The window is a whole loop. Keeping its best start saves a search from each of the others.
-      proof loop_is_longest(self, window)
-      best = first + @best_start(window)
-      if best == first { amounts[window] = Int(staying) }
-    }
-
-    prove @has_longest_ending(path, last + 1, amounts)
+    if is_listed { amounts[steps] = Int(window.staying) }
+    prove @has_longest_ending(line, last + 1, amounts)
   }
+}
+
+// Takes in the line's next edge, and then drops edges from the start until the window is certain
+// again, and has no edge twice.
+fn Flow.slide(self, line: [Int], window: Window) -> Window {
+  proved require @carries_flow(line), @is_window_on(line, window), window.end < line.size
+  claim never panics
+  claim terminates
+  claim @is_window_on(line, result), result.start >= window.start, result.end == window.end + 1
+
+  last = window.end
+  proof is_within_traffic(self, line[last])
+  proof excess_of_part(self, line[window.start..last], 0, 1)
+  proof window_cant_reach_back(self, line, window.start, last)
+  var start = window.start, staying = window.staying - @network.bypassing(line[last])
+  while staying <= 0 or (start < last and line[start] == line[last]) {
+    invariant window.start <= start <= last, staying == @excess(line[start..=last])
+    invariant start == last or @has_excess(line[start..last])
+    invariant start == 0 or not @has_excess(line[start - 1..=last])
+    decreases last - start
+
+    proof window_has_excess(self, line, start, last)
+    proof is_within_traffic(self, line[start])
+    proof excess_without_first(self, line[start..=last])
+    proof excess_of_part(self, line[start + 1..=last], 0, 1)
+    staying += @network.merging(line[start])
+    start += 1
+  }
+
+  proof window_has_excess(self, line, start, last)
+  Window { start, end: last + 1, staying }
+}
+
+// Whether a window that's a whole loop begins where that loop is listed from.
+//
+// The window may go on to pass each of the loop's starts, and a search from every one would take
+// the square of its length. So `beaten_before` keeps where on the line the last search found the
+// best start. Each start before that has lost to it already, and needs no search.
+fn Flow.is_at_best_start(self, line: [Int], window: Window, edit beaten_before: Int) -> Bool {
+  proved require @is_window_on(line, window), @are_beaten(line, window, beaten_before)
+  proved require @is_round_trip(line[window.start..window.end])
+  claim never panics
+  claim @are_beaten(line, window, beaten_before)
+  claim result == @belongs_in_list(line[window.start..window.end])
+
+  steps = line[window.start..window.end]
+  proof loop_is_longest(self, steps)
+  proof best_start_is_busiest(self, steps)
+  if window.start < beaten_before {
+    prove steps[beaten_before - window.start] == line[beaten_before]
+    return false
+  }
+
+  beaten_before = window.start + @best_start(steps)
+  beaten_before == window.start
 }
 
 // Whether some of what stays on a stretch must also travel one more edge, at either end.

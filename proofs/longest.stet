@@ -6,14 +6,30 @@ spec fn Flow.are_longest(self, amounts: Map<List<Int>, Int>) -> Bool {
   every steps, amount in amounts { @is_certain(steps, amount) and @belongs_in_list(steps) }
 }
 
-spec fn Flow.has_longest_ending(self, path: [Int], end: Int, amounts: Map<List<Int>, Int>) -> Bool {
-  end <= path.size and every start in 0..end {
-    not @belongs_in_list(path[start..end]) or amounts.has(path[start..end])
+spec fn Flow.has_longest_ending(self, line: [Int], end: Int, amounts: Map<List<Int>, Int>) -> Bool {
+  end <= line.size and every start in 0..end {
+    not @belongs_in_list(line[start..end]) or amounts.has(line[start..end])
   }
 }
 
-spec fn Flow.has_longest_within(self, path: [Int], amounts: Map<List<Int>, Int>) -> Bool {
-  every end in 1..=path.size { @has_longest_ending(path, end, amounts) }
+spec fn Flow.has_longest_within(self, line: [Int], amounts: Map<List<Int>, Int>) -> Bool {
+  every end in 1..=line.size { @has_longest_ending(line, end, amounts) }
+}
+
+// The window is certain, and reaches as far back as it can.
+spec fn Flow.is_window_on(self, line: [Int], window: Window) -> Bool {
+  @is_walk(line)
+    and 0 <= window.start < window.end <= line.size
+    and @is_certain(line[window.start..window.end], window.staying)
+    and (window.start == 0 or not @has_excess(line[window.start - 1..window.end]))
+}
+
+// The window's edges before that position are all worse starts for a loop than the one there.
+spec fn Flow.are_beaten(self, line: [Int], window: Window, before: Int) -> Bool {
+  require @is_window_on(line, window)
+
+  before < window.end
+    and every at in window.start..before { @is_better_start(line[before], line[at]) }
 }
 
 // Making a walk longer never adds to its excess.
@@ -142,49 +158,49 @@ proof fn grows_by_the_widest_way(flow: Flow, widest: [Widest], steps: [Int]) {
   }
 }
 
-proof fn window_cant_reach_back(flow: Flow, path: [Int], first: Int, last: Int) {
-  require 0 <= first <= last < path.size, first == 0 or not flow.has_excess(path[first - 1..last])
-  claim first == 0 or not flow.has_excess(path[first - 1..=last])
+proof fn window_cant_reach_back(flow: Flow, line: [Int], first: Int, last: Int) {
+  require 0 <= first <= last < line.size, first == 0 or not flow.has_excess(line[first - 1..last])
+  claim first == 0 or not flow.has_excess(line[first - 1..=last])
 }
 
 // The window's first edge is the only one that a new last edge could repeat.
-proof fn window_has_excess(flow: Flow, path: [Int], first: Int, last: Int) {
-  require flow.is_walk(path), 0 <= first <= last < path.size
-  require first == last or flow.has_excess(path[first..last])
-  claim flow.has_excess(path[first..=last])
-    == (flow.excess(path[first..=last]) > 0 and (first == last or path[first] != path[last]))
-  claim first + 1 >= last or flow.has_excess(path[first + 1..last])
+proof fn window_has_excess(flow: Flow, line: [Int], first: Int, last: Int) {
+  require flow.is_walk(line), 0 <= first <= last < line.size
+  require first == last or flow.has_excess(line[first..last])
+  claim flow.has_excess(line[first..=last])
+    == (flow.excess(line[first..=last]) > 0 and (first == last or line[first] != line[last]))
+  claim first + 1 >= last or flow.has_excess(line[first + 1..last])
 
-  if first < last { only_a_loop_repeats(flow, path[first..last], path[last]) }
+  if first < last { only_a_loop_repeats(flow, line[first..last], line[last]) }
 
-  if first + 1 < last { part_has_excess(flow, path[first..last], 1, last - first) }
+  if first + 1 < last { part_has_excess(flow, line[first..last], 1, last - first) }
 }
 
 // A stretch that starts before the window isn't certain, and one that starts inside it can grow.
-proof fn only_the_window_is_longest(flow: Flow, path: [Int], first: Int, end: Int) {
-  require flow.is_walk(path), 0 <= first < end <= path.size, flow.has_excess(path[first..end])
-  require first == 0 or not flow.has_excess(path[first - 1..end])
+proof fn only_the_window_is_longest(flow: Flow, line: [Int], first: Int, end: Int) {
+  require flow.is_walk(line), 0 <= first < end <= line.size, flow.has_excess(line[first..end])
+  require first == 0 or not flow.has_excess(line[first - 1..end])
   claim every start in 0..end {
-    start == first or not flow.is_longest_certain(path[start..end])
+    start == first or not flow.is_longest_certain(line[start..end])
   } by {
-    if start < first and flow.has_excess(path[start..end]) {
-      part_has_excess(flow, path[start..end], first - 1 - start, end - start)
-      prove path[start..end][first - 1 - start..end - start] == path[first - 1..end]
+    if start < first and flow.has_excess(line[start..end]) {
+      part_has_excess(flow, line[start..end], first - 1 - start, end - start)
+      prove line[start..end][first - 1 - start..end - start] == line[first - 1..end]
     } else if start > first {
-      part_has_excess(flow, path[first..end], start - 1 - first, end - first)
-      prove path[first..end][start - 1 - first..end - first] == [path[start - 1]] + path[start..end]
+      part_has_excess(flow, line[first..end], start - 1 - first, end - first)
+      prove line[first..end][start - 1 - first..end - first] == [line[start - 1]] + line[start..end]
     }
   }
 }
 
-proof fn is_listed_if_within(flow: Flow, path: [Int], steps: [Int], amounts: Map<List<Int>, Int>) {
-  require flow.belongs_in_list(steps), travels(path, steps), flow.has_longest_within(path, amounts)
+proof fn is_listed_if_within(flow: Flow, line: [Int], steps: [Int], amounts: Map<List<Int>, Int>) {
+  require flow.belongs_in_list(steps), travels(line, steps), flow.has_longest_within(line, amounts)
   claim amounts.has(steps)
 
-  prove every at in 0..path.size {
-    if has_at(path, steps, at) { amounts.has(steps) }
+  prove every at in 0..line.size {
+    if has_at(line, steps, at) { amounts.has(steps) }
   } by {
-    prove path[at..at + steps.size] == steps
+    prove line[at..at + steps.size] == steps
   }
 }
 
