@@ -65,21 +65,28 @@ pub fn Flow.must_travel(self, steps: [Int]) -> Int fails StretchError {
     fail StretchError.unknown_edge(step)
   }
 
+  links = @network.links
   for at in 1..steps.size {
-    if @edges[steps[at - 1]].to != @edges[steps[at]].from {
+    invariant @is_walk(steps[..at])
+
+    if links[steps[at - 1]].to != links[steps[at]].from {
       fail StretchError.not_joined(steps[at - 1], steps[at])
     }
   }
 
   prove @is_walk(steps)
   proof repeats_need_a_loop(self, steps)
-
-  // It takes a loop to come back to an edge, if they all carry flow.
-  if @ranks is none and steps.all(step => @edges[step].total > 0) {
-    if first_repeat(steps) is some(edge) { fail StretchError.repeated_edge(edge) }
+  prove every at, step in steps { @excess(steps) <= @edges[step].total } by {
+    excess_of_part(self, steps, at, at + 1)
   }
 
-  var staying = @edges[steps[0]].total
+  match @flaw_in(steps, step => links[step].total == 0) {
+    some(:empty) => return 0
+    some(:repeat(edge)) => fail StretchError.repeated_edge(edge)
+    none => {}
+  }
+
+  var staying = links[steps[0]].total
   for at in 1..steps.size {
     invariant staying == max(@excess(steps[..at]), 0)
 
@@ -120,25 +127,40 @@ pub fn Flow.must_travel_through(self, nodes: [Text]) -> i128 fails StretchError 
     steps.push(found.first())
   }
 
-  pooled = @network.pooled
   proof pooled_by_name(self, steps, nodes)
   proof steps_repeat_with_edges(self, steps, nodes)
   prove if @has_empty_step(nodes) { @excess_through(nodes) <= 0 } by {
     names_make_a_stretch(self, nodes)
   }
 
-  if steps.any(step => pooled[step] == 0) { return 0 }
-  if first_repeat(steps) is some(step) { fail :repeated_step(@edges[step].from, @edges[step].to) }
+  proof repeated_steps_need_a_loop(self, steps, nodes)
+  match @flaw_in(steps, step => @network.step_total(step) == 0) {
+    some(:empty) => return 0
+    some(:repeat(step)) => fail :repeated_step(@edges[step].from, @edges[step].to)
+    none => {}
+  }
 
-  var staying = pooled[steps[0]]
+  var staying = @network.step_total(steps[0])
   for at in 1..steps.size {
     invariant staying == max(@excess_through(nodes[..=at]), 0)
 
-    bypassing = @network.traffic(@network.links[steps[at]].from) - pooled[steps[at]]
-    staying = max(staying - bypassing, 0)
+    staying = max(staying - @network.bypassing_step(steps[at]), 0)
   }
 
   staying
+}
+
+// What settles a question before any amount is worked out. `repeat` holds the first step to be met
+// a second time.
+type Flaw = empty | repeat(Int)
+
+// A step that carries nothing wins over one that comes twice.
+fn Flow.flaw_in(self, steps: [Int], is_empty: fn(Int) -> Bool) -> Flaw? {
+  if steps.any(is_empty) { return :empty }
+
+  // It takes a loop to come back to a step, if they all carry flow.
+  if @ranks is not none { return none }
+  :repeat(try first_repeat(steps))
 }
 
 fn first_repeat(steps: [Int]) -> Int? {

@@ -10,7 +10,7 @@ part proofs/totals, proofs/turns
 
 import ./core/ledger { Ledger, no_flow_is_stranded }
 import ./core/loops { LoopSearch }
-import ./core/network { Link, Network, Node, carried_between }
+import ./core/network { Link, Network, Node, carried_between, is_first_link }
 import ./core/surplus { surplus_at }
 import ./core/walks { is_ranked, never_returns, only_descends }
 import ./core/widest { WidestSearch, outlasts_a_path }

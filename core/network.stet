@@ -22,7 +22,7 @@ pub type Network {
   // The edges that leave each node, in the order that they were given.
   pub readonly exits: List<List<Int>>,
   // For the first edge from one node to another, what it and its parallel edges carry in all.
-  pub readonly pooled: List<i128>,
+  pooled: List<i128>,
   // A node's number is the position of its name.
   numbers: Map<Text, ()>,
   // It has each pair of nodes that an edge joins. A hub has too many exits to search on each
@@ -101,6 +101,21 @@ pub fn Network.bypassing(self, edge: Int) -> i128 {
 
 // How much visits the node where an edge ends, and didn't come along that edge.
 pub fn Network.merging(self, edge: Int) -> i128 { @traffic(@links[edge].to) - @links[edge].total }
+
+// What all the edges from one node to another carry. That *step* is given by its first edge.
+pub fn Network.step_total(self, first: Int) -> i128 {
+  proved require is_first_link(@links, first)
+  claim result == carried_between(@links, @links[first].from, @links[first].to)
+
+  @pooled[first]
+}
+
+// Like `bypassing`, for all the edges of a step.
+pub fn Network.bypassing_step(self, first: Int) -> i128 {
+  proved require is_first_link(@links, first)
+
+  @traffic(@links[first].from) - @step_total(first)
+}
 
 fn exits_by_node(links: [Link], node_count: Size) -> List<List<Int>> {
   proved require every link in links { link.from < node_count }
@@ -187,7 +202,7 @@ spec fn has_ends(links: [Link], edge: Int, ends: (Size, Size)) -> Bool {
   0 <= edge < links.size and links[edge].from == ends.0 and links[edge].to == ends.1
 }
 
-spec fn is_first_link(links: [Link], edge: Int) -> Bool {
+pub spec fn is_first_link(links: [Link], edge: Int) -> Bool {
   0 <= edge < links.size and every other in 0..edge {
     not has_ends(links, other, (links[edge].from, links[edge].to))
   }

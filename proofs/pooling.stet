@@ -32,7 +32,8 @@ proof fn first_edge_is_pooled(flow: Flow, edge: Int) {
   require flow.is_first_edge(edge)
 
   spec ends = flow.edges[edge]
-  claim flow.network.pooled[edge] == total_between(flow.edges, ends.from, ends.to)
+  claim is_first_link(flow.network.links, edge)
+    and flow.network.step_total(edge) == total_between(flow.edges, ends.from, ends.to)
 
   spec links = flow.network.links
   prove every index, link in links {
@@ -48,17 +49,17 @@ proof fn first_edge_is_pooled(flow: Flow, edge: Int) {
 proof fn pooled_by_name(flow: Flow, steps: [Int], nodes: [Text]) {
   require flow.are_first_edges(steps, nodes)
 
-  spec pooled = flow.network.pooled
   claim every at, step in steps {
     node = flow.network.nodes[flow.network.links[step].from]
-    pooled[step] == total_between(flow.edges, nodes[at], nodes[at + 1])
+    is_first_link(flow.network.links, step)
+      and flow.network.step_total(step) == total_between(flow.edges, nodes[at], nodes[at + 1])
       and node.name == nodes[at]
-      and 0 <= pooled[step] <= node.outflow
+      and 0 <= flow.network.step_total(step) <= node.outflow
   } by {
     first_edge_is_pooled(flow, step)
   }
 
-  claim flow.has_empty_step(nodes) == any step in steps { pooled[step] == 0 }
+  claim flow.has_empty_step(nodes) == any step in steps { flow.network.step_total(step) == 0 }
 }
 
 proof fn steps_repeat_with_edges(flow: Flow, steps: [Int], nodes: [Text]) {
@@ -73,4 +74,41 @@ proof fn steps_repeat_with_edges(flow: Flow, steps: [Int], nodes: [Text]) {
   prove every at, step in steps { repeats_at(nodes, at + 1) == steps[..at].has(step) }
 
   prove every at in 1..nodes.size { repeats_at(nodes, at) == steps[..at - 1].has(steps[at - 1]) }
+}
+
+// With no loop, each step that carries flow leads to a lower rank, so none comes twice.
+proof fn repeated_steps_need_a_loop(flow: Flow, steps: [Int], nodes: [Text]) {
+  require flow.are_first_edges(steps, nodes), steps.size > 0
+  claim flow.ranks is none or flow.has_empty_step(nodes) or steps.all_distinct(step => step)
+
+  if flow.ranks is some(ranks) and not flow.has_empty_step(nodes) {
+    spec totals = flow.edges.map(edge => total_between(flow.edges, edge.from, edge.to))
+    prove every index, link in flow.network.links {
+      totals[index] <= 0 or ranks[link.to] < ranks[link.from]
+    } by {
+      step_descends(flow, ranks, index, flow.edges.size)
+    }
+
+    prove every at, step in steps { totals[step] > 0 } by {
+      step_is_within_traffic(flow.edges, nodes[at], nodes[at + 1])
+    }
+
+    prove every at in 1..steps.size {
+      flow.network.links[steps[at - 1]].to == flow.network.links[steps[at]].from
+    } by {
+      joins_by_number(flow, steps, at)
+    }
+
+    only_descends(flow.network.links, totals, ranks, steps)
+  }
+}
+
+proof fn step_descends(flow: Flow, ranks: [Int], edge: Int, count: Int) {
+  require flow.ranks == ranks, 0 <= edge < flow.edges.size, 0 <= count <= flow.edges.size
+
+  spec link = flow.network.links[edge]
+  claim total_between(flow.edges[..count], flow.edges[edge].from, flow.edges[edge].to) <= 0
+    or ranks[link.to] < ranks[link.from]
+
+  if count > 0 { step_descends(flow, ranks, edge, count - 1) }
 }
