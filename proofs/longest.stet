@@ -32,17 +32,15 @@ spec fn Flow.are_beaten(self, line: [Int], window: Window, before: Int) -> Bool 
     and every at in window.start..before { @is_better_start(line[before], line[at]) }
 }
 
-// Making a walk longer never adds to its excess.
+// `excess_in_part`, for the flow's own totals.
 proof fn excess_of_part(flow: Flow, steps: [Int], start: Int, end: Int) {
   require flow.is_walk(steps), 0 <= start < end <= steps.size
-  decreases steps.size
   claim flow.is_walk(steps[start..end]), flow.excess(steps[start..end]) >= flow.excess(steps)
 
-  if end < steps.size {
-    excess_of_part(flow, steps[..steps.size - 1], start, end)
-  } else if start > 0 {
-    excess_of_part(flow, steps[1..], start - 1, end - 1)
-  }
+  carries_its_own(flow)
+  own_excess(flow, steps)
+  own_excess(flow, steps[start..end])
+  excess_in_part(flow, flow.own_totals(), steps, start, end)
 }
 
 proof fn part_has_excess(flow: Flow, steps: [Int], start: Int, end: Int) {

@@ -44,14 +44,6 @@ internal proof fn excess_is_sent(flow: Flow, paths: [Route], steps: [Int]) {
   excess_is_passed(flow, Traffic { trips: trips_of(paths), round_trips: [] }, steps)
 }
 
-proof fn load_has_each_trip(trips: [Trip], edge: Int) {
-  require every trip in trips { trip.weight > 0 }
-  claim load_on(trips, edge) >= 0
-  claim every trip in trips { not trip.edges.has(edge) or load_on(trips, edge) > 0 }
-
-  if trips.size > 0 { load_has_each_trip(trips[..trips.size - 1], edge) }
-}
-
 internal proof fn trip_is_path(flow: Flow, traffic: Traffic, trip: Trip) {
   require not flow.has_loop(), flow.is_made_up_of(traffic)
   require traffic.trips.has(trip) or traffic.round_trips.has(trip)
@@ -60,8 +52,8 @@ internal proof fn trip_is_path(flow: Flow, traffic: Traffic, trip: Trip) {
     trip.edges.size <= flow.edges.size
 
   prove every step in trip.edges { flow.edges[step].total > 0 } by {
-    load_has_each_trip(traffic.trips, step)
-    load_has_each_trip(traffic.round_trips, step)
+    taken_edge_is_loaded(traffic.trips, step)
+    taken_edge_is_loaded(traffic.round_trips, step)
   }
 
   loop_is_known(flow)

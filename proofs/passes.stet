@@ -31,6 +31,15 @@ proof fn walk_balances(flow: Flow, route: [Int], node: Text) {
   if route.size > 1 { walk_balances(flow, route[..route.size - 1], node) }
 }
 
+// An edge that a trip takes has some load.
+proof fn taken_edge_is_loaded(trips: [Trip], edge: Int) {
+  require every trip in trips { trip.weight > 0 }
+  claim load_on(trips, edge) >= 0
+  claim every trip in trips { load_on(trips, edge) > 0 or not trip.edges.has(edge) }
+
+  if trips.size > 0 { taken_edge_is_loaded(trips[..trips.size - 1], edge) }
+}
+
 // Some edges' loads can be added up trip by trip, or edge by edge.
 proof fn loads_add_up(trips: [Trip], is_counted: fn(Int) -> Bool, count: Int) {
   require count >= 0

@@ -2,7 +2,7 @@
 
 part of unravel
 
-// The excess is defined from a walk's end, and this is how it changes at the start.
+// `excess_in_the_rest`, for the flow's own totals.
 proof fn excess_without_first(flow: Flow, steps: [Int]) {
   require flow.is_walk(steps), steps.size > 1
 
@@ -12,7 +12,9 @@ proof fn excess_without_first(flow: Flow, steps: [Int]) {
       + max(inflow(flow.edges, first.to), outflow(flow.edges, first.to))
       - first.total
 
-  if steps.size > 2 { excess_without_first(flow, steps[..steps.size - 1]) }
+  own_excess(flow, steps)
+  own_excess(flow, steps[1..])
+  excess_in_the_rest(flow, flow.own_totals(), steps)
 }
 
 // Of two visits to one node by different edges, each bypasses the other.

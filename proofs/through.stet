@@ -105,15 +105,6 @@ proof fn pooled_excess(flow: Flow, steps: [Int], nodes: [Text]) {
   }
 }
 
-// An edge that a trip takes has some load.
-proof fn taken_edge_is_loaded(trips: [Trip], edge: Int) {
-  require every trip in trips { trip.weight > 0 }
-  claim load_on(trips, edge) >= 0
-  claim every trip in trips { load_on(trips, edge) > 0 or not trip.edges.has(edge) }
-
-  if trips.size > 0 { taken_edge_is_loaded(trips[..trips.size - 1], edge) }
-}
-
 proof fn first_edges_pass_alike(flow: Flow, route: [Int], steps: [Int], nodes: [Text], count: Int) {
   require flow.are_first_edges(steps, nodes), every step in route { flow.is_first_edge(step) }
   claim flow.times_through(route, nodes, count) == passes_in(route, steps, count)

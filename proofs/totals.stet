@@ -75,6 +75,7 @@ proof fn two_are_within_traffic(flow: Flow, totals: [Int], one: Int, other: Int,
   }
 }
 
+// The excess is defined from a walk's end, and this is how it changes at the start.
 proof fn excess_in_the_rest(flow: Flow, totals: [Int], steps: [Int]) {
   require totals.size == flow.edges.size, flow.is_walk(steps), steps.size > 1
 
@@ -87,6 +88,7 @@ proof fn excess_in_the_rest(flow: Flow, totals: [Int], steps: [Int]) {
   if steps.size > 2 { excess_in_the_rest(flow, totals, steps[..steps.size - 1]) }
 }
 
+// Making a walk longer never adds to its excess.
 proof fn excess_in_part(flow: Flow, totals: [Int], steps: [Int], start: Int, end: Int) {
   require flow.could_carry(totals), flow.is_walk(steps), 0 <= start < end <= steps.size
   decreases steps.size
