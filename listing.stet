@@ -128,7 +128,7 @@ fn Flow.slide(self, line: [Int], window: Window) -> Window {
   claim @is_window_on(line, result), result.start >= window.start, result.end == window.end + 1
 
   last = window.end
-  proof is_within_traffic(self, line[last])
+  proof is_within_throughput(self, line[last])
   proof excess_of_part(self, line[window.start..last], 0, 1)
   proof window_cant_reach_back(self, line, window.start, last)
   var start = window.start, staying = window.staying - @network.bypassing(line[last])
@@ -139,7 +139,7 @@ fn Flow.slide(self, line: [Int], window: Window) -> Window {
     decreases last - start
 
     proof window_has_excess(self, line, start, last)
-    proof is_within_traffic(self, line[start])
+    proof is_within_throughput(self, line[start])
     proof excess_without_first(self, line[start..=last])
     proof excess_of_part(self, line[start + 1..=last], 0, 1)
     staying += @network.merging(line[start])
@@ -209,9 +209,9 @@ fn Flow.is_better_start(self, edge: Int, other: Int) -> Bool {
   proved require 0 <= edge < @edges.size, 0 <= other < @edges.size
   claim never panics
 
-  traffic = @network.traffic(@network.links[edge].from)
-  other_traffic = @network.traffic(@network.links[other].from)
-  traffic > other_traffic or (traffic == other_traffic and edge < other)
+  throughput = @network.throughput(@network.links[edge].from)
+  other_throughput = @network.throughput(@network.links[other].from)
+  throughput > other_throughput or (throughput == other_throughput and edge < other)
 }
 
 // A node's widest way in and way out, among the edges that carry flow.
@@ -327,7 +327,7 @@ fn Flow.lead_in(self, edge: Int, widest: [Widest]) -> List<Int> {
     proof closes_by_number(self, walk)
     proof stretch_is_short(self, walk)
     proof with_one_more(self, walk, earlier)
-    proof is_within_traffic(self, earlier)
+    proof is_within_throughput(self, earlier)
     proof excess_with_one_more(self, walk, earlier)
     spec walk = [earlier] + walk
     staying -= @network.merging(earlier)
@@ -358,7 +358,7 @@ fn Flow.lead_out(self, edge: Int, widest: [Widest]) -> List<Int> {
 
     proof stretch_is_short(self, [edge] + steps)
     proof with_one_more(self, [edge] + steps, next)
-    proof is_within_traffic(self, next)
+    proof is_within_throughput(self, next)
     staying -= @network.bypassing(next)
     steps.push(next)
     last = next

@@ -130,11 +130,15 @@ pub spec fn Flow.has_loop(self) -> Bool {
 }
 
 // Each edge leads from one of those nodes to the next.
-pub spec fn Flow.passes(self, steps: [Int], nodes: [Text]) -> Bool {
+pub spec fn Flow.leads_through(self, steps: [Int], nodes: [Text]) -> Bool {
   nodes.size == steps.size + 1 and every at, step in steps {
     0 <= step < @edges.size and @edges[step].from == nodes[at] and @edges[step].to == nodes[at + 1]
   }
 }
+
+// The earlier name of `leads_through`. It's only here because a program that imports the package
+// may have it in a claim.
+pub spec fn Flow.passes(self, steps: [Int], nodes: [Text]) -> Bool { @leads_through(steps, nodes) }
 
 // Whether there's just one edge that leads directly from one node to the other.
 pub spec fn Flow.has_one_edge(self, from: Text, to: Text) -> Bool {
@@ -257,8 +261,8 @@ pub spec fn Flow.excess(self, steps: [Int]) -> Int {
   edge = @edges.get(last) else return 0
   if steps.size == 1 { return edge.total }
 
-  traffic = max(inflow(@edges, edge.from), outflow(@edges, edge.from))
-  @excess(steps[..steps.size - 1]) - (traffic - edge.total)
+  throughput = max(inflow(@edges, edge.from), outflow(@edges, edge.from))
+  @excess(steps[..steps.size - 1]) - (throughput - edge.total)
 }
 
 // What makes the first step, less all that could turn off before the last name.
@@ -269,8 +273,8 @@ pub spec fn Flow.excess_through(self, nodes: [Text]) -> Int {
   total = total_between(@edges, from, nodes[nodes.size - 1])
   if nodes.size == 2 { return total }
 
-  traffic = max(inflow(@edges, from), outflow(@edges, from))
-  @excess_through(nodes[..nodes.size - 1]) - (traffic - total)
+  throughput = max(inflow(@edges, from), outflow(@edges, from))
+  @excess_through(nodes[..nodes.size - 1]) - (throughput - total)
 }
 
 pub spec fn Flow.has_excess(self, steps: [Int]) -> Bool {

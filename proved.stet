@@ -132,7 +132,7 @@ pub proof fn without_loops_traffic_is_just_paths(flow: Flow, traffic: Traffic) {
   if traffic.round_trips.first() is some(trip) { trip_is_path(flow, traffic, trip) }
 }
 
-pub proof fn no_explanation_sends_less(flow: Flow, paths: [Route], steps: [Int]) {
+pub proof fn no_explanation_by_paths_sends_less(flow: Flow, paths: [Route], steps: [Int]) {
   require flow.is_explained_by(paths, [])
   claim if flow.must_travel(steps) returns amount { sent_along(paths, steps) >= amount }
 
@@ -141,7 +141,7 @@ pub proof fn no_explanation_sends_less(flow: Flow, paths: [Route], steps: [Int])
   }
 }
 
-pub proof fn some_explanation_sends_no_more(flow: Flow, steps: [Int]) {
+pub proof fn some_explanation_by_paths_sends_no_more(flow: Flow, steps: [Int]) {
   require not flow.has_loop()
   claim if flow.must_travel(steps) returns amount {
     any found: Paths {
@@ -152,7 +152,11 @@ pub proof fn some_explanation_sends_no_more(flow: Flow, steps: [Int]) {
   if flow.is_walk(steps) { excess_is_enough(flow, steps) }
 }
 
-pub proof fn every_explanation_has_a_certain_stretch(flow: Flow, paths: [Route], stretch: Stretch) {
+pub proof fn every_explanation_by_paths_has_a_certain_stretch(
+  flow: Flow,
+  paths: [Route],
+  stretch: Stretch,
+) {
   require flow.is_explained_by(paths, [])
   claim if flow.certain_stretches() returns listed {
     if listed.has(stretch) { sent_along(paths, stretch.edges) >= stretch.amount > 0 }
@@ -161,8 +165,8 @@ pub proof fn every_explanation_has_a_certain_stretch(flow: Flow, paths: [Route],
   if flow.is_stretch(stretch.edges) { excess_is_sent(flow, paths, stretch.edges) }
 }
 
-// Whatever every explanation contains is in the list, or is part of something that is.
-pub proof fn what_every_explanation_has_is_listed(flow: Flow, steps: [Int]) {
+// Whatever every explanation by paths contains is in the list, or is part of something that is.
+pub proof fn what_every_explanation_by_paths_has_is_listed(flow: Flow, steps: [Int]) {
   require not flow.has_loop(), flow.is_walk(steps)
   require every found: Paths {
     not flow.is_explained_by(found.paths, []) or sent_along(found.paths, steps) > 0
@@ -177,8 +181,12 @@ pub proof fn what_every_explanation_has_is_listed(flow: Flow, steps: [Int]) {
   grows_to_a_longest(flow, steps, steps, 0)
 }
 
-// Some explanation does without any longer stretch that has a listed one in it.
-pub proof fn no_listed_stretch_could_be_longer(flow: Flow, stretch: Stretch, longer: [Int]) {
+// Some explanation by paths does without any longer stretch that has a listed one in it.
+pub proof fn some_explanation_by_paths_has_nothing_longer(
+  flow: Flow,
+  stretch: Stretch,
+  longer: [Int],
+) {
   require not flow.has_loop()
   require flow.is_walk(longer), longer.size > stretch.edges.size, travels(longer, stretch.edges)
   claim if flow.certain_stretches() returns listed {

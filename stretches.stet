@@ -29,13 +29,13 @@ pub fn Flow.edges_along(self, nodes: [Text]) -> List<Int> fails StretchError {
   claim terminates
   claim succeeds
     == (nodes.size >= 2 and every at in 1..nodes.size { @has_one_edge(nodes[at - 1], nodes[at]) })
-  claim if succeeds { @passes(result, nodes) }
+  claim if succeeds { @leads_through(result, nodes) }
 
   if nodes.size < 2 { fail :too_short }
 
   var steps = List<Int>()
   for at in 1..nodes.size {
-    invariant @passes(steps, nodes[..at]),
+    invariant @leads_through(steps, nodes[..at]),
       every done in 1..at { @has_one_edge(nodes[done - 1], nodes[done]) }
 
     match @network.edges_between(nodes[at - 1], nodes[at]) {
@@ -90,7 +90,7 @@ pub fn Flow.must_travel(self, steps: [Int]) -> Int fails StretchError {
   for at in 1..steps.size {
     invariant staying == max(@excess(steps[..at]), 0)
 
-    proof is_within_traffic(self, steps[at])
+    proof is_within_throughput(self, steps[at])
     staying = Int(max(staying - @network.bypassing(steps[at]), 0))
   }
 

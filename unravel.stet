@@ -188,7 +188,7 @@ pub fn Flow.nodes_along(self, steps: [Int]) -> List<Text> {
   require steps.all(step => 0 <= step < @edges.size)
   require every at in 1..steps.size { @edges[steps[at - 1]].to == @edges[steps[at]].from }
   claim never panics
-  claim if steps.is_empty() { result.is_empty() } else { @passes(steps, result) }
+  claim if steps.is_empty() { result.is_empty() } else { @leads_through(steps, result) }
 
   first = steps.first() else return []
   var nodes: List<Text> = [@edges[first].from]

@@ -92,15 +92,19 @@ pub fn Network.edges_between(self, from: Str, to: Str) -> Direct? {
 }
 
 // How much visits a node, counting what starts or ends there.
-pub fn Network.traffic(self, node: Size) -> i128 { max(@nodes[node].inflow, @nodes[node].outflow) }
+pub fn Network.throughput(self, node: Size) -> i128 {
+  max(@nodes[node].inflow, @nodes[node].outflow)
+}
 
 // How much visits the node where an edge starts, and doesn't go on along that edge.
 pub fn Network.bypassing(self, edge: Int) -> i128 {
-  @traffic(@links[edge].from) - @links[edge].total
+  @throughput(@links[edge].from) - @links[edge].total
 }
 
 // How much visits the node where an edge ends, and didn't come along that edge.
-pub fn Network.merging(self, edge: Int) -> i128 { @traffic(@links[edge].to) - @links[edge].total }
+pub fn Network.merging(self, edge: Int) -> i128 {
+  @throughput(@links[edge].to) - @links[edge].total
+}
 
 // What all the edges from one node to another carry. That *step* is given by its first edge.
 pub fn Network.step_total(self, first: Int) -> i128 {
@@ -114,7 +118,7 @@ pub fn Network.step_total(self, first: Int) -> i128 {
 pub fn Network.bypassing_step(self, first: Int) -> i128 {
   proved require is_first_link(@links, first)
 
-  @traffic(@links[first].from) - @step_total(first)
+  @throughput(@links[first].from) - @step_total(first)
 }
 
 fn exits_by_node(links: [Link], node_count: Size) -> List<List<Int>> {

@@ -234,7 +234,7 @@ spec fn Flow.sparing_pieces(self, totals: [Int], steps: [Int]) -> [Piece] {
     if pieces.first_where(piece => piece.avoids == edge) is some(front) {
       spec at = front.edges.size
       other_ways_are_free(self, totals, pieces, steps, front)
-      total_is_within_traffic(self, totals, edge)
+      total_is_within_throughput(self, totals, edge)
       prove steps[at] == edge, steps[..=at][..at] == steps[..at]
       prove avoiding(fronts, steps[at])
         <= max(@excess_in(totals, steps[..at]) - @excess_in(totals, steps[..=at]), 0)

@@ -94,11 +94,11 @@ proof fn with_one_more(flow: Flow, steps: [Int], edge: Int) {
   claim flow.has_excess([edge] + steps)
     == (link.to == links[steps[0]].from
       and not flow.is_round_trip(steps)
-      and flow.excess(steps) > flow.network.traffic(link.to) - link.total)
+      and flow.excess(steps) > flow.network.throughput(link.to) - link.total)
   claim flow.has_excess(steps + [edge])
     == (link.from == links[steps[steps.size - 1]].to
       and not flow.is_round_trip(steps)
-      and flow.excess(steps) > flow.network.traffic(link.from) - link.total)
+      and flow.excess(steps) > flow.network.throughput(link.from) - link.total)
 
   prove ([edge] + steps)[1..steps.size + 1] == steps, (steps + [edge])[0..steps.size] == steps
   prove flow.is_walk([edge] + steps) == (link.to == links[steps[0]].from) by {
@@ -140,8 +140,8 @@ proof fn grows_by_the_widest_way(flow: Flow, widest: [Widest], steps: [Int]) {
 
   excess_of_part(flow, steps, 0, 1)
   excess_of_part(flow, steps, steps.size - 1, steps.size)
-  is_within_traffic(flow, steps[0])
-  is_within_traffic(flow, steps[steps.size - 1])
+  is_within_throughput(flow, steps[0])
+  is_within_throughput(flow, steps[steps.size - 1])
   if flow.way_before(steps[0], widest) is some(edge) { with_one_more(flow, steps, edge) }
   if flow.way_after(steps[steps.size - 1], widest) is some(edge) {
     with_one_more(flow, steps, edge)

@@ -14,7 +14,7 @@ spec fn Flow.is_first_edge(self, edge: Int) -> Bool {
 }
 
 spec fn Flow.are_first_edges(self, steps: [Int], nodes: [Text]) -> Bool {
-  @passes(steps, nodes) and every step in steps { @is_first_edge(step) }
+  @leads_through(steps, nodes) and every step in steps { @is_first_edge(step) }
 }
 
 proof fn joins_by_name(flow: Flow, from: Text, to: Text) {
@@ -23,7 +23,7 @@ proof fn joins_by_name(flow: Flow, from: Text, to: Text) {
   }
 }
 
-proof fn step_is_within_traffic(edges: [Edge], from: Text, to: Text) {
+proof fn step_is_within_throughput(edges: [Edge], from: Text, to: Text) {
   require every edge in edges { edge.total >= 0 }
   claim 0 <= total_between(edges, from, to) <= outflow(edges, from)
 }
@@ -90,7 +90,7 @@ proof fn repeated_steps_need_a_loop(flow: Flow, steps: [Int], nodes: [Text]) {
     }
 
     prove every at, step in steps { totals[step] > 0 } by {
-      step_is_within_traffic(flow.edges, nodes[at], nodes[at + 1])
+      step_is_within_throughput(flow.edges, nodes[at], nodes[at + 1])
     }
 
     prove every at in 1..steps.size {

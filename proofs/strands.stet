@@ -29,7 +29,7 @@ spec fn Flow.stops_before(self, steps: [Int], widest: [Widest]) -> Bool {
   if @is_round_trip(steps) { return true }
   node = @network.links[steps[0]].from
   edge = widest[node].entry else return true
-  @excess(steps) <= @network.traffic(node) - @network.links[edge].total
+  @excess(steps) <= @network.throughput(node) - @network.links[edge].total
 }
 
 // It wouldn't be certain with the widest way out of its end.
@@ -39,7 +39,7 @@ spec fn Flow.stops_after(self, steps: [Int], widest: [Widest]) -> Bool {
   if @is_round_trip(steps) { return true }
   node = @network.links[steps[steps.size - 1]].to
   edge = widest[node].exit else return true
-  @excess(steps) <= @network.traffic(node) - @network.links[edge].total
+  @excess(steps) <= @network.throughput(node) - @network.links[edge].total
 }
 
 // What all of the argument supposes.
@@ -120,7 +120,7 @@ spec fn Flow.has_traced(self, is_traced: [Bool], amounts: Map<List<Int>, Int>) -
   }
 }
 
-// An edge that carries most of a node's traffic is the widest there.
+// An edge that carries most of a node's throughput is the widest there.
 proof fn most_is_widest(flow: Flow, widest: [Widest], edge: Int) {
   require flow.has_strands(widest), 0 <= edge < flow.edges.size
 

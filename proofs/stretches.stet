@@ -27,8 +27,8 @@ proof fn visits_bypass_each_other(flow: Flow, totals: [Int], steps: [Int]) {
 
   spec one = min(first, last)
   spec other = max(first, last)
-  two_are_within_traffic(flow, totals, one, other, flow.edges[first].from)
-  two_are_within_traffic(flow, totals, one, other, flow.edges[first].to)
+  two_are_within_throughput(flow, totals, one, other, flow.edges[first].from)
+  two_are_within_throughput(flow, totals, one, other, flow.edges[first].to)
   excess_in_the_rest(flow, totals, steps)
   excess_in_part(flow, totals, steps[..steps.size - 1], 0, 1)
   excess_in_part(flow, totals, steps[1..], steps.size - 2, steps.size - 1)
@@ -96,8 +96,8 @@ proof fn closes_by_number(flow: Flow, steps: [Int]) {
   prove flow.edges[steps[steps.size - 1]].to == flow.network.nodes[end].name
 }
 
-// An edge's total is part of the traffic at both its ends.
-proof fn is_within_traffic(flow: Flow, edge: Int) {
+// An edge's total is part of the throughput at both its ends.
+proof fn is_within_throughput(flow: Flow, edge: Int) {
   require 0 <= edge < flow.edges.size
 
   spec link = flow.network.links[edge]

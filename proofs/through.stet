@@ -45,7 +45,7 @@ spec fn Flow.pooled_totals(self, count: Int) -> [Int] {
   last = count - 1
   before = @pooled_totals(last)
   first = @first_beside(last)
-  proof step_is_within_traffic(@edges[..last], @edges[last].from, @edges[last].to)
+  proof step_is_within_throughput(@edges[..last], @edges[last].from, @edges[last].to)
   proof could_carry_moved(self, before, last, first, @edges[last].total)
   prove every index in 0..@edges.size {
     (@is_first_edge(index) and @are_parallel(index, last)) == (index == first)
@@ -196,7 +196,8 @@ internal proof fn excess_is_all_that_passes_through(flow: Flow, nodes: [Text]) {
 }
 
 spec fn Flow.are_only_edges(self, steps: [Int], nodes: [Text]) -> Bool {
-  @passes(steps, nodes) and every at in 1..nodes.size { @has_one_edge(nodes[at - 1], nodes[at]) }
+  @leads_through(steps, nodes)
+    and every at in 1..nodes.size { @has_one_edge(nodes[at - 1], nodes[at]) }
 }
 
 proof fn excess_of_only_edges(flow: Flow, steps: [Int], nodes: [Text]) {

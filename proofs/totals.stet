@@ -34,8 +34,8 @@ spec fn Flow.excess_in(self, totals: [Int], steps: [Int]) -> Int {
   total = totals.get(last) else return 0
   if steps.size == 1 { return total }
 
-  traffic = max(inflow(@edges, edge.from), outflow(@edges, edge.from))
-  @excess_in(totals, steps[..steps.size - 1]) - (traffic - total)
+  throughput = max(inflow(@edges, edge.from), outflow(@edges, edge.from))
+  @excess_in(totals, steps[..steps.size - 1]) - (throughput - total)
 }
 
 spec fn Flow.has_excess_in(self, totals: [Int], steps: [Int]) -> Bool {
@@ -52,7 +52,7 @@ proof fn own_excess(flow: Flow, steps: [Int]) {
   if steps.size > 1 { own_excess(flow, steps[..steps.size - 1]) }
 }
 
-proof fn total_is_within_traffic(flow: Flow, totals: [Int], edge: Int) {
+proof fn total_is_within_throughput(flow: Flow, totals: [Int], edge: Int) {
   require flow.could_carry(totals), 0 <= edge < totals.size
   claim totals[edge] <= outflow(flow.edges, flow.edges[edge].from)
   claim totals[edge] <= inflow(flow.edges, flow.edges[edge].to)
@@ -62,7 +62,7 @@ proof fn total_is_within_traffic(flow: Flow, totals: [Int], edge: Int) {
 }
 
 // Two edges at a node carry no more than its totals between them.
-proof fn two_are_within_traffic(flow: Flow, totals: [Int], one: Int, other: Int, node: Text) {
+proof fn two_are_within_throughput(flow: Flow, totals: [Int], one: Int, other: Int, node: Text) {
   require every total in totals { total >= 0 }, 0 <= one < other < totals.size
 
   spec both = totals[one] + totals[other]
@@ -96,10 +96,10 @@ proof fn excess_in_part(flow: Flow, totals: [Int], steps: [Int], start: Int, end
   claim flow.excess_in(totals, steps[start..end]) >= flow.excess_in(totals, steps)
 
   if end < steps.size {
-    total_is_within_traffic(flow, totals, steps[steps.size - 1])
+    total_is_within_throughput(flow, totals, steps[steps.size - 1])
     excess_in_part(flow, totals, steps[..steps.size - 1], start, end)
   } else if start > 0 {
-    total_is_within_traffic(flow, totals, steps[0])
+    total_is_within_throughput(flow, totals, steps[0])
     excess_in_the_rest(flow, totals, steps)
     excess_in_part(flow, totals, steps[1..], start - 1, end - 1)
   }

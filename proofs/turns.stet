@@ -14,13 +14,13 @@ proof fn excess_of_two(flow: Flow, before: [Int], after: [Int]) {
   if after.size > 1 { excess_of_two(flow, before, after[..after.size - 1]) }
 }
 
-// The amounts from two starts differ just as the traffic there does.
+// The amounts from two starts differ just as the throughput there does.
 proof fn excess_when_turned(flow: Flow, steps: [Int], start: Int) {
   require flow.is_round_trip(steps), 0 <= start < steps.size
 
   spec links = flow.network.links
-  claim flow.excess(turned(steps, start)) - flow.network.traffic(links[steps[start]].from)
-    == flow.excess(steps) - flow.network.traffic(links[steps[0]].from)
+  claim flow.excess(turned(steps, start)) - flow.network.throughput(links[steps[start]].from)
+    == flow.excess(steps) - flow.network.throughput(links[steps[0]].from)
 
   if start > 0 {
     excess_of_two(flow, steps[..start], steps[start..])
