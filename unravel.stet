@@ -4,9 +4,9 @@
 pub module
 
 part meaning, listing, stretches
-part proofs/exact, proofs/explain, proofs/longest, proofs/no_loops, proofs/passes, proofs/pooling
-part proofs/rerouting, proofs/splicing, proofs/strands, proofs/stretches, proofs/through
-part proofs/totals, proofs/turns
+part proofs/exact, proofs/excess, proofs/explain, proofs/longest, proofs/no_loops, proofs/numbering
+part proofs/passes, proofs/pooling, proofs/ranks, proofs/rerouting, proofs/splicing, proofs/strands
+part proofs/through, proofs/totals, proofs/turns
 
 import ./core/ledger { Ledger, no_flow_is_stranded }
 import ./core/loops { LoopSearch }

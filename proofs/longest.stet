@@ -32,17 +32,6 @@ spec fn Flow.are_beaten(self, line: [Int], window: Window, before: Int) -> Bool 
     and every at in window.start..before { @is_better_start(line[before], line[at]) }
 }
 
-// `excess_in_part`, for the flow's own totals.
-proof fn excess_of_part(flow: Flow, steps: [Int], start: Int, end: Int) {
-  require flow.is_walk(steps), 0 <= start < end <= steps.size
-  claim flow.is_walk(steps[start..end]), flow.excess(steps[start..end]) >= flow.excess(steps)
-
-  carries_its_own(flow)
-  own_excess(flow, steps)
-  own_excess(flow, steps[start..end])
-  excess_in_part(flow, flow.own_totals(), steps, start, end)
-}
-
 proof fn part_has_excess(flow: Flow, steps: [Int], start: Int, end: Int) {
   require flow.has_excess(steps), 0 <= start < end <= steps.size
   claim flow.has_excess(steps[start..end]), flow.excess(steps[start..end]) >= flow.excess(steps)

@@ -17,12 +17,6 @@ spec fn Flow.are_first_edges(self, steps: [Int], nodes: [Text]) -> Bool {
   @leads_through(steps, nodes) and every step in steps { @is_first_edge(step) }
 }
 
-proof fn joins_by_name(flow: Flow, from: Text, to: Text) {
-  claim every index, edge in flow.edges {
-    flow.network.joins(index, from, to) == (edge.from == from and edge.to == to)
-  }
-}
-
 proof fn step_is_within_throughput(edges: [Edge], from: Text, to: Text) {
   require every edge in edges { edge.total >= 0 }
   claim 0 <= total_between(edges, from, to) <= outflow(edges, from)
@@ -74,41 +68,4 @@ proof fn steps_repeat_with_edges(flow: Flow, steps: [Int], nodes: [Text]) {
   prove every at, step in steps { repeats_at(nodes, at + 1) == steps[..at].has(step) }
 
   prove every at in 1..nodes.size { repeats_at(nodes, at) == steps[..at - 1].has(steps[at - 1]) }
-}
-
-// With no loop, each step that carries flow leads to a lower rank, so none comes twice.
-proof fn repeated_steps_need_a_loop(flow: Flow, steps: [Int], nodes: [Text]) {
-  require flow.are_first_edges(steps, nodes), steps.size > 0
-  claim flow.ranks is none or flow.has_empty_step(nodes) or steps.all_distinct(step => step)
-
-  if flow.ranks is some(ranks) and not flow.has_empty_step(nodes) {
-    spec totals = flow.edges.map(edge => total_between(flow.edges, edge.from, edge.to))
-    prove every index, link in flow.network.links {
-      totals[index] <= 0 or ranks[link.to] < ranks[link.from]
-    } by {
-      step_descends(flow, ranks, index, flow.edges.size)
-    }
-
-    prove every at, step in steps { totals[step] > 0 } by {
-      step_is_within_throughput(flow.edges, nodes[at], nodes[at + 1])
-    }
-
-    prove every at in 1..steps.size {
-      flow.network.links[steps[at - 1]].to == flow.network.links[steps[at]].from
-    } by {
-      joins_by_number(flow, steps, at)
-    }
-
-    only_descends(flow.network.links, totals, ranks, steps)
-  }
-}
-
-proof fn step_descends(flow: Flow, ranks: [Int], edge: Int, count: Int) {
-  require flow.ranks == ranks, 0 <= edge < flow.edges.size, 0 <= count <= flow.edges.size
-
-  spec link = flow.network.links[edge]
-  claim total_between(flow.edges[..count], flow.edges[edge].from, flow.edges[edge].to) <= 0
-    or ranks[link.to] < ranks[link.from]
-
-  if count > 0 { step_descends(flow, ranks, edge, count - 1) }
 }

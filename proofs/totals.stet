@@ -1,5 +1,5 @@
 // The bound on a stretch is proved for any *totals* that the flow's edges could carry with just as
-// much entering and leaving each node. The flow's own are one case, and pooling.stet makes another.
+// much entering and leaving each node. The flow's own are one case, and through.stet makes another.
 
 part of unravel
 
