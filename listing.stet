@@ -97,9 +97,10 @@ fn Flow.add_longest_within(self, line: [Int], widest: [Widest], edit amounts: Ma
   var beaten_before = 0
   for last in 0..line.size {
     invariant @is_window_on(line, window), window.end == max(last, 1)
-    invariant @are_beaten(line, window, beaten_before)
-    invariant @are_longest(amounts), every steps, _ in old amounts { amounts.has(steps) }
     invariant every end in 1..=last { @has_longest_ending(line, end, amounts) }
+
+    // This is why `is_at_best_start` may skip a start.
+    invariant @are_beaten(line, window, beaten_before)
 
     if last > 0 { window = @slide(line, window) }
 
@@ -115,7 +116,6 @@ fn Flow.add_longest_within(self, line: [Int], widest: [Widest], edit amounts: Ma
     }
 
     if is_listed { amounts[steps] = Int(window.staying) }
-    prove @has_longest_ending(line, last + 1, amounts)
   }
 }
 
@@ -165,10 +165,7 @@ fn Flow.is_at_best_start(self, line: [Int], window: Window, edit beaten_before: 
   steps = line[window.start..window.end]
   proof loop_is_longest(self, steps)
   proof best_start_is_busiest(self, steps)
-  if window.start < beaten_before {
-    prove steps[beaten_before - window.start] == line[beaten_before]
-    return false
-  }
+  if window.start < beaten_before { return false }
 
   beaten_before = window.start + @best_start(steps)
   beaten_before == window.start

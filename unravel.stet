@@ -162,13 +162,8 @@ fn peel_paths(edit books: Ledger, ranks: [Int]) {
 
   var search = WidestSearch.new(books, ranks)
   while search.next(books) is some(steps) {
-    // The search is up to date, and the paths so far are as claimed.
+    // The search is up to date, and no path is left that's wider than the last.
     invariant identical(books.flow, old books.flow), search.agrees_with(books)
-    invariant books.loops == old books.loops, books.flow.is_widest_first(books.paths, books.loops)
-    invariant every at in 1..books.paths.size {
-      books.paths[at - 1].weight >= books.paths[at].weight
-    }
-
     invariant if books.paths.last() is some(last) { has_none_wider(books, last.weight) }
     invariant books.paths.size <= books.left.size
     decreases books.left.size - books.paths.size

@@ -181,9 +181,7 @@ proof fn crosses_the_cut(search: WidestSearch, books: Ledger, steps: [Int], weig
   require search.keeps_track(books, []), books.can_carry(steps, weight)
   claim search.has_waiting(weight)
 
-  spec links = books.flow.network.links
   stays_inside(search, books, steps, weight, steps.size - 1)
-  is_open_or_waiting(search, books, links.size + links[steps[steps.size - 1]].to, weight)
 }
 
 proof fn stays_inside(search: WidestSearch, books: Ledger, steps: [Int], weight: Int, at: Int) {
@@ -193,11 +191,7 @@ proof fn stays_inside(search: WidestSearch, books: Ledger, steps: [Int], weight:
   spec links = books.flow.network.links
   claim search.has_waiting(weight) or search.is_inside(links[steps[at]].to)
 
-  if at > 0 {
-    stays_inside(search, books, steps, weight, at - 1)
-  } else {
-    is_open_or_waiting(search, books, links.size + links[steps[0]].from, weight)
-  }
+  if at > 0 { stays_inside(search, books, steps, weight, at - 1) }
 
   is_open_or_waiting(search, books, steps[at], weight)
 }

@@ -1,5 +1,4 @@
-// How a walk's excess compares with that of its parts, and why one that has any meets no node
-// twice.
+// How a walk's excess compares with its parts', and why a certain stretch meets no node twice.
 
 part of unravel
 
@@ -13,6 +12,7 @@ proof fn excess_without_first(flow: Flow, steps: [Int]) {
       + max(inflow(flow.edges, first.to), outflow(flow.edges, first.to))
       - first.total
 
+  // With these, the prover needn't repeat that lemma's induction.
   own_excess(flow, steps)
   own_excess(flow, steps[1..])
   excess_in_the_rest(flow, flow.own_totals(), steps)
@@ -23,9 +23,7 @@ proof fn excess_of_part(flow: Flow, steps: [Int], start: Int, end: Int) {
   require flow.is_walk(steps), 0 <= start < end <= steps.size
   claim flow.is_walk(steps[start..end]), flow.excess(steps[start..end]) >= flow.excess(steps)
 
-  carries_its_own(flow)
   own_excess(flow, steps)
-  own_excess(flow, steps[start..end])
   excess_in_part(flow, flow.own_totals(), steps, start, end)
 }
 

@@ -71,8 +71,6 @@ proof fn excess_with_one_more(flow: Flow, steps: [Int], edge: Int) {
     flow.is_walk(steps + [edge])
       and flow.excess(steps + [edge]) == flow.excess(steps) - flow.network.bypassing(edge)
   }
-
-  if links[edge].to == links[steps[0]].from { excess_without_first(flow, [edge] + steps) }
 }
 
 proof fn with_one_more(flow: Flow, steps: [Int], edge: Int) {
@@ -233,7 +231,6 @@ internal proof fn longer_has_no_excess(flow: Flow, steps: [Int], longer: [Int]) 
     if at > 0 {
       part_has_excess(flow, longer, at - 1, end)
       prove longer[at - 1..end] == [longer[at - 1]] + steps
-      prove not flow.has_excess([longer[at - 1]] + steps)
     } else {
       part_has_excess(flow, longer, at, end + 1)
       prove not flow.has_excess(steps + [longer[end]])

@@ -14,9 +14,6 @@ proof fn joins_by_number(flow: Flow, steps: [Int], at: Int) {
   spec end = flow.network.links[steps[at - 1]].to
   spec start = flow.network.links[steps[at]].from
   claim start == end
-
-  prove flow.edges[steps[at - 1]].to == flow.network.nodes[end].name
-  prove flow.edges[steps[at]].from == flow.network.nodes[start].name
 }
 
 proof fn closes_by_number(flow: Flow, steps: [Int]) {

@@ -150,11 +150,6 @@ proof fn passes_of_round_trip(flow: Flow, route: [Int], steps: [Int]) {
   passes_of_one_edge(twice, steps[0], route.size)
   passes_overlap(flow, twice, steps, route.size)
   walk_balances(flow, route, node)
-  if has_at(twice, rest, 0) {
-    if rest.size > route.size {
-      prove rest[0] == twice[0], rest[route.size] == twice[route.size], false
-    }
-  }
 }
 
 proof fn stretch_is_passed(flow: Flow, totals: [Int], traffic: Traffic, steps: [Int]) {

@@ -34,9 +34,6 @@ proof fn first_edge_is_pooled(flow: Flow, edge: Int) {
     (link.from == links[edge].from and link.to == links[edge].to) == flow.are_parallel(index, edge)
       and link.total == flow.edges[index].total
   }
-
-  prove carried_between(links, links[edge].from, links[edge].to)
-    == total_between(flow.edges, ends.from, ends.to)
 }
 
 // The network's numbers for those edges are the totals of the steps and of the nodes.
@@ -66,6 +63,4 @@ proof fn steps_repeat_with_edges(flow: Flow, steps: [Int], nodes: [Text]) {
   }
 
   prove every at, step in steps { repeats_at(nodes, at + 1) == steps[..at].has(step) }
-
-  prove every at in 1..nodes.size { repeats_at(nodes, at) == steps[..at - 1].has(steps[at - 1]) }
 }

@@ -41,10 +41,6 @@ proof fn repeated_steps_need_a_loop(flow: Flow, steps: [Int], nodes: [Text]) {
       step_descends(flow, ranks, index, flow.edges.size)
     }
 
-    prove every at, step in steps { totals[step] > 0 } by {
-      step_is_within_throughput(flow.edges, nodes[at], nodes[at + 1])
-    }
-
     prove every at in 1..steps.size {
       flow.network.links[steps[at - 1]].to == flow.network.links[steps[at]].from
     } by {

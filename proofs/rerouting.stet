@@ -50,10 +50,6 @@ spec fn Flow.are_alike(self, trips: [Trip], others: [Trip]) -> Bool {
 proof fn passes_beside(flow: Flow, route: [Int], other: [Int], nodes: [Text], count: Int) {
   require flow.runs_beside(route, other)
   claim flow.times_through(route, nodes, count) == flow.times_through(other, nodes, count)
-
-  prove every at in 0..count {
-    flow.has_nodes_at(route, nodes, at) == flow.has_nodes_at(other, nodes, at)
-  }
 }
 
 proof fn walks_beside(flow: Flow, route: [Int], other: [Int]) {

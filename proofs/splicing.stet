@@ -251,7 +251,6 @@ proof fn undo_joining(
     steps,
     pieces[at].edges.size + pieces[next].edges.size,
   )
-  prove chances(spliced(pieces, at, next), steps) <= chances(pieces, steps)
 }
 
 spec fn with_round_trip(traffic: Traffic, piece: Piece) -> Traffic {

@@ -163,15 +163,11 @@ proof fn lines_up(
       prove rest[shared..] == line[end - 1..]
       excess_of_part(flow, rest, shared, size - 1)
       part_has_excess(flow, steps, shared, size - 1)
-      prove steps[shared..size - 1] == line[end - 1..]
       prove false
     }
-
-    prove line[place - at + size - 1] == steps[size - 1]
   } else if at > 0 {
     spec rest = steps[1..]
     excess_without_first(flow, steps)
-    part_has_excess(flow, steps, 1, size)
     excess_of_part(flow, rest, at - 1, at)
     lines_up(flow, widest, line, start, end, place, rest, at - 1)
     prove flow.network.merging(steps[0]) < flow.edges[steps[at]].total
@@ -184,11 +180,8 @@ proof fn lines_up(
       prove rest[..start + 1] == line[..=start]
       excess_of_part(flow, rest, 0, start + 1)
       part_has_excess(flow, steps, 1, start + 2)
-      prove steps[1..start + 2] == line[..=start]
       prove false
     }
-
-    prove line[place - at] == steps[0]
   }
 }
 

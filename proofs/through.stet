@@ -108,12 +108,6 @@ proof fn pooled_excess(flow: Flow, steps: [Int], nodes: [Text]) {
 proof fn first_edges_pass_alike(flow: Flow, route: [Int], steps: [Int], nodes: [Text], count: Int) {
   require flow.are_first_edges(steps, nodes), every step in route { flow.is_first_edge(step) }
   claim flow.times_through(route, nodes, count) == passes_in(route, steps, count)
-
-  prove every edge in route {
-    every k, step in steps {
-      (edge == step) == (flow.edges[edge].from == nodes[k] and flow.edges[edge].to == nodes[k + 1])
-    }
-  }
 }
 
 // Pooled traffic can only pass through the nodes by each step's first edge.
