@@ -65,25 +65,48 @@ proof fn visits_add_up(flow: Flow, totals: [Int], trips: [Trip], node: Text) {
   claim trips.sum(trip => trip.weight * flow.entries_in(trip.edges, node))
     == inflow(flow.edges, node)
 
+  // Proved together, the two take a long search, which doesn't always succeed.
+  exits_add_up(flow, totals, trips, node)
+  entries_add_up(flow, totals, trips, node)
+}
+
+proof fn exits_add_up(flow: Flow, totals: [Int], trips: [Trip], node: Text) {
+  require totals.size == flow.edges.size,
+    every index, total in totals { load_on(trips, index) == total }
+  claim trips.sum(trip => trip.weight * flow.exits_in(trip.edges, node))
+    == flow.leaving(totals, node)
+
   spec count = flow.edges.size
   loads_add_up(trips, step => flow.leaves(step, node), count)
-  loads_add_up(trips, step => flow.enters(step, node), count)
   prove every trip in trips {
     flow.exits_in(trip.edges, node)
-        == trip.edges.count(step => 0 <= step < count and flow.leaves(step, node))
-      and flow.entries_in(trip.edges, node)
-        == trip.edges.count(step => 0 <= step < count and flow.enters(step, node))
+      == trip.edges.count(step => 0 <= step < count and flow.leaves(step, node))
   }
 
   prove trips.sum(trip => trip.weight * flow.exits_in(trip.edges, node)) == trips.sum(
     trip => trip.weight * trip.edges.count(step => 0 <= step < count and flow.leaves(step, node))
   )
-  prove trips.sum(trip => trip.weight * flow.entries_in(trip.edges, node)) == trips.sum(
-    trip => trip.weight * trip.edges.count(step => 0 <= step < count and flow.enters(step, node))
-  )
   prove range_list(0, count)
       .sum(edge => if flow.leaves(edge, node) { load_on(trips, edge) } else { 0 })
     == flow.leaving(totals, node)
+}
+
+proof fn entries_add_up(flow: Flow, totals: [Int], trips: [Trip], node: Text) {
+  require totals.size == flow.edges.size,
+    every index, total in totals { load_on(trips, index) == total }
+  claim trips.sum(trip => trip.weight * flow.entries_in(trip.edges, node))
+    == flow.entering(totals, node)
+
+  spec count = flow.edges.size
+  loads_add_up(trips, step => flow.enters(step, node), count)
+  prove every trip in trips {
+    flow.entries_in(trip.edges, node)
+      == trip.edges.count(step => 0 <= step < count and flow.enters(step, node))
+  }
+
+  prove trips.sum(trip => trip.weight * flow.entries_in(trip.edges, node)) == trips.sum(
+    trip => trip.weight * trip.edges.count(step => 0 <= step < count and flow.enters(step, node))
+  )
   prove range_list(0, count)
       .sum(edge => if flow.enters(edge, node) { load_on(trips, edge) } else { 0 })
     == flow.entering(totals, node)
