@@ -12,10 +12,9 @@ proof fn excess_without_first(flow: Flow, steps: [Int]) {
       + max(inflow(flow.edges, first.to), outflow(flow.edges, first.to))
       - first.total
 
-  // With these, the prover needn't repeat that lemma's induction.
   own_excess(flow, steps)
-  own_excess(flow, steps[1..])
-  excess_in_the_rest(flow, flow.own_totals(), steps)
+  own_excess(flow, steps[1..])                        // So both excesses are cases of `excess_in`.
+  excess_in_the_rest(flow, flow.own_totals(), steps)  // That has the induction.
 }
 
 // `excess_in_part`, for the flow's own totals.

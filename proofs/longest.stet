@@ -210,12 +210,6 @@ internal proof fn grows_to_a_longest(flow: Flow, steps: [Int], grown: [Int], at:
   } else if edges.find_where(edge => flow.has_excess(grown + [edge])) is some(edge) {
     grows_to_a_longest(flow, steps, grown + [edge], at)
   } else {
-    prove every edge in 0..flow.edges.size {
-      edges[edge] == edge
-        and not flow.has_excess([edge] + grown)
-        and not flow.has_excess(grown + [edge])
-    }
-
     is_covered_by_the_list(flow, grown, steps)
   }
 }
